@@ -1,0 +1,41 @@
+// The habits that the box can find, and the evidence for each.
+import ./press { Press, Wait }
+
+pub type Habit =
+  // After the waits in `cue`, the player chooses `next`. With no cue, that's simply their favorite.
+  | run(cue: List<Wait>, next: Wait)
+  // After being caught, or after getting away, the player changes their wait or keeps it.
+  | reaction(was_caught: Bool, changes: Bool)
+
+// The wait that would come next if the player kept this habit, or none if its cue hasn't just come.
+pub fn Habit.next_wait(self, earlier: [Press]) -> Wait? {
+  match self {
+    :run(cue, next) => if last_waits(earlier, cue.size) == cue { next } else { none }
+    :reaction(was_caught, changes) => {
+      last = try earlier.last()
+      if last.was_caught != was_caught { return none }
+      if changes { last.wait().opposite() } else { last.wait() }
+    }
+  }
+}
+
+pub fn last_waits(presses: [Press], count: Size) -> List<Wait> {
+  presses.last_items(count).map(press => press.wait())
+}
+
+// How many times a habit's cue came up, and how many of those times the player kept the habit.
+pub data Evidence { chances: Int = 0, kept: Int = 0 }
+
+pub fn Habit.evidence(self, presses: [Press]) -> Evidence {
+  var evidence = Evidence {}
+  for i, press in presses {
+    expected = @next_wait(presses[..i]) else continue
+    evidence.chances += 1
+    if press.wait() == expected { evidence.kept += 1 }
+  }
+
+  evidence
+}
+
+// Doing something once isn't a habit, and nor is doing it half the time.
+pub fn Evidence.is_convincing(self) -> Bool { @kept >= 2 and @kept > @chances / 2 }
