@@ -1,4 +1,5 @@
 // Helpers that let a test write its waits in Morse, where "." is short and "-" is long.
+import ./game { Game }
 import ./habit { Habit }
 import ./press { Press, Wait }
 
@@ -12,3 +13,11 @@ pub fn presses(morse: Str) -> List<Press> {
 }
 
 pub fn run(cue: Str, next: Wait) -> Habit { :run(waits_ms(cue).map(press.classify), next) }
+
+pub fn played(waits: [Size]) -> Game {
+  var sample = Game()
+  for wait_ms in waits { sample.play(wait_ms) }
+  sample
+}
+
+pub fn game_of(morse: Str) -> Game { played(waits_ms(morse)) }

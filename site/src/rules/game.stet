@@ -1,0 +1,51 @@
+// A game of forty rounds. Only this file can change one, so its claims hold whatever the page does.
+import ./guess { Guess }
+import ./press { Press, classify }
+
+pub const round_count = 40
+
+pub data Round { guess: Guess, press: Press }
+
+// Whether the box guessed right.
+pub fn Round.is_hit(self) -> Bool { @guess.wait == @press.wait() }
+
+pub fn presses_of(rounds: [Round]) -> List<Press> { rounds.map(round => round.press) }
+
+pub type Game { pub readonly rounds: List<Round>, pub readonly sealed: Guess }
+  claim @rounds.size <= 40
+  // The guess for the next press has already been made, from the presses so far.
+  claim @sealed == Guess.after(presses_of(@rounds))
+  // Each round was played against a guess made from the presses before it.
+  claim every i in 0..@rounds.size { @rounds[i].guess == Guess.after(presses_of(@rounds[..i])) }
+  claim every round in @rounds { round.press.was_caught == round.is_hit() }
+
+pub fn Game.new() -> Game { Game { rounds: [], sealed: Guess.after([]) } }
+
+pub fn Game.is_over(self) -> Bool { @rounds.size == round_count }
+
+// Plays a round against the sealed guess, and then seals the next.
+pub fn Game.play(edit self, wait_ms: Size) {
+  claim if old @rounds.size == 40 {
+    identical(self, old self)
+  } else {
+    @rounds.size == old @rounds.size + 1
+      and @rounds[..@rounds.size - 1] == old @rounds
+      and @rounds[@rounds.size - 1].guess == old @sealed
+      and @rounds[@rounds.size - 1].press.wait_ms == wait_ms
+  }
+
+  if @is_over() { return }
+  was_caught = classify(wait_ms) == @sealed.wait
+  @rounds.push(Round { guess: @sealed, press: Press { wait_ms, was_caught } })
+  @sealed = Guess.after(presses_of(@rounds))
+}
+
+// The box can't cheat. If two games began with the same waits, it made the same guess in the next
+// round of both, however the players went on.
+pub proof fn never_peeks(one: Game, other: Game, shared: Size) {
+  require shared < one.rounds.size and shared < other.rounds.size
+  require every i in 0..shared { one.rounds[i].press.wait_ms == other.rounds[i].press.wait_ms }
+  claim every i in 0..=shared { one.rounds[i].guess == other.rounds[i].guess }
+
+  if shared > 0 { never_peeks(one, other, shared - 1) }
+}
