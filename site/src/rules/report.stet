@@ -1,0 +1,73 @@
+// The figures in the closing report. They're all counted from the rounds that were played.
+import ./game { Round }
+import ./habit { Habit }
+import ./predictor { Predictor }
+
+// How many rounds the box bet on something, and how many of those bets caught the player.
+pub data Tally { bets: Int = 0, hits: Int = 0 }
+
+fn Tally.add(edit self, round: Round) {
+  @bets += 1
+  if round.is_hit() { @hits += 1 }
+}
+
+// The finding that has no habit holds the blind guesses.
+pub data Finding { habit: Habit?, tally: Tally }
+
+pub fn total_hits(rounds: [Round]) -> Int {
+  claim result
+    == rounds.count(round => (round.guess.wait == :short) == (round.press.wait_ms < 1000))
+
+  rounds.count(round => round.is_hit())
+}
+
+spec fn is_exact(finding: Finding, rounds: [Round]) -> Bool {
+  finding.tally.bets == rounds.count(round => round.guess.habit == finding.habit)
+    and finding.tally.hits
+      == rounds.count(round => round.guess.habit == finding.habit and round.is_hit())
+}
+
+// Every habit that the box bet on, starting with the one that betrayed the player most often.
+pub fn findings(rounds: [Round]) -> List<Finding> {
+  claim every finding in result { is_exact(finding, rounds) }
+
+  // No round or hit is left out, or counted twice.
+  claim result.sum(finding => finding.tally.bets) == rounds.size
+  claim result.sum(finding => finding.tally.hits) == total_hits(rounds)
+
+  var found = List<Finding>()
+  for done, round in rounds {
+    invariant every finding in found { is_exact(finding, rounds[..done]) }
+    invariant every earlier in rounds[..done] {
+      found.any(finding => finding.habit == earlier.guess.habit)
+    }
+
+    invariant every i in 0..found.size {
+      every j in 0..i { found[i].habit != found[j].habit }
+    }
+
+    if found.find_where(finding => finding.habit == round.guess.habit) is some(at) {
+      found[at].tally.add(round)
+    } else {
+      var tally = Tally {}
+      tally.add(round)
+      found.push(Finding { habit: round.guess.habit, tally })
+    }
+  }
+
+  found.sort_by(finding => (finding.habit is none, -finding.tally.hits, finding.tally.bets))
+  found
+}
+
+// The rounds in which the box followed this predictor.
+pub fn tally_of(predictor: Predictor, rounds: [Round]) -> Tally {
+  claim result.bets == rounds.count(round => round.guess.predictor == predictor)
+  claim result.hits == rounds.count(round => round.guess.predictor == predictor and round.is_hit())
+
+  var tally = Tally {}
+  for round in rounds {
+    if round.guess.predictor == predictor { tally.add(round) }
+  }
+
+  tally
+}
