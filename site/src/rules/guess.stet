@@ -3,11 +3,16 @@ import ./habit { Habit }
 import ./predictor { Predictor, leader }
 import ./press { Press, Wait }
 
+pub const full_confidence = 3
+
 pub data Guess {
   wait: Wait,
   predictor: Predictor,
   // This is none for a blind guess.
   habit: Habit?,
+  // This is how far the predictor's right answers outnumber its wrong ones, up to a limit.
+  confidence: Int,
+  expected_ms: Int,
 }
 
 pub fn Guess.after(earlier: [Press]) -> Guess {
@@ -18,5 +23,16 @@ pub fn Guess.after(earlier: [Press]) -> Guess {
   }
 
   best = leader(earlier)
-  Guess { wait: best.predict(earlier), predictor: best, habit: best.habit(earlier) }
+  (wait, habit) = (best.predict(earlier), best.habit(earlier))
+  margin = 2 * best.record(earlier) - earlier.size
+  confidence = if habit is none { 0 } else { margin.clamp(0, full_confidence) }
+  Guess { wait, predictor: best, habit, confidence, expected_ms: usual_ms(wait, earlier) }
+}
+
+// The middle one of the player's last three waits of this kind, so that one odd wait is ignored.
+fn usual_ms(wait: Wait, earlier: [Press]) -> Int {
+  alike = earlier.filter(other => other.wait() == wait).map(other => other.wait_ms)
+  recent = alike.last_items(3).sorted()
+  if recent.is_empty() { return press.long_wait_ms }
+  recent[(recent.size - 1) / 2]
 }

@@ -1,0 +1,47 @@
+import ./samples { game_of, played }
+
+test "the finger stays in until the box has learned something" (waited_ms: u16) {
+  expect creep(game_of(each("", ".", "--")).sealed, waited_ms) == 0.0
+}
+
+test "the finger comes further as the box's record improves" {
+  reaches = [5, 6, 7, 8].map(count => creep(game_of("-".repeat(count)).sealed, 1500).to_fixed(2))
+  expect reaches == ["0.33", "0.67", "1.00", "1.00"]
+}
+
+test "the finger is waiting just before the player's usual press" {
+  guess = played([900, 900, 600, 100, 700]).sealed
+  expect guess.expected_ms == 600
+  expect creep(guess, 250) < 0.2
+  expect creep(guess, 500) == 1.0 and creep(guess, 999) == 1.0
+  expect creep(guess, 1250) == lurking_reach
+}
+
+test "one trip to the kitchen doesn't change when a long press is expected" {
+  expect played([1400, 1400, 300, 1600, 600_000]).sealed.expected_ms == 1600
+}
+
+test "until it pounces, the finger doesn't give the guess away" {
+  (short, long) = (game_of("........").sealed, game_of("--------").sealed)
+  for waited_ms in 0..=150 { expect creep(short, waited_ms) == creep(long, waited_ms) }
+}
+
+test "the finger is always between its bed and the switch" (waits: List<u16>, waited_ms: u16) {
+  expect 0.0 <= creep(played(waits.map(ms => Size(ms))).sealed, waited_ms) <= 1.0
+}
+
+test "being caught earns 10 points at the switch, and up to 30 if the finger is still on its way" {
+  expect last_points(game_of(".").rounds) == 30
+  expect last_points(game_of("....").rounds) == 10
+  expect last_points(played([900, 900, 900, 350]).rounds) == 26
+}
+
+test "each escape in a row earns more, up to the fifth" {
+  rounds = game_of("--..-.-").rounds
+  expect streak(rounds) == 7
+  expect [1, 2, 3, 4, 5, 6].map(count => last_points(rounds[..count]))
+    == [100, 125, 150, 175, 200, 200]
+  expect total_points(rounds) == 1150
+}
+
+test "being caught ends a streak" { expect last_points(game_of("---.").rounds) == 100 }
