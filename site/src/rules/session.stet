@@ -1,0 +1,61 @@
+// A game as it passes in time. Everything follows from when the last press was, so there are no
+// timers to fall out of step, and a slow screen can't change a score. Times are in milliseconds.
+import ./chase { ms_per_point }
+import ./game { Game }
+
+// The first press has no wait before it to guess, so it only wakes the box, and isn't a round.
+const waking_ms = 1200
+const lid_delay_ms = 700
+
+pub type Phase =
+  | asleep
+  | on(elapsed_ms: Int)
+  | waiting(waited_ms: Int)
+  | ending(elapsed_ms: Int)
+  | open
+
+pub type Session { pub readonly game: Game, pressed_at: Int? }
+
+pub fn Session.new() -> Session { Session { game: Game(), pressed_at: none } }
+
+// How long the latest press keeps the switch on.
+pub fn Session.on_ms(self) -> Int {
+  if @game.rounds.is_empty() { waking_ms } else { chase.last_points(@game.rounds) * ms_per_point }
+}
+
+pub fn Session.phase(self, now: Int) -> Phase {
+  on_at = @pressed_at else return :asleep
+  off_for = now - on_at - @on_ms()
+  if off_for < 0 { return :on(now - on_at) }
+  if not @game.is_over() { return :waiting(off_for) }
+  if off_for < lid_delay_ms { :ending(off_for) } else { :open }
+}
+
+// Returns false if the press did nothing, because the switch is already on or the game is over.
+pub fn Session.press(edit self, now: Int) -> Bool {
+  claim result == (old @phase(now) is :asleep | :waiting(_))
+  claim if old @phase(now) is :waiting(_) {
+    @game.rounds.size == old @game.rounds.size + 1
+  } else {
+    identical(@game, old @game)
+  }
+
+  match @phase(now) {
+    :asleep => {}
+    :waiting(waited_ms) => @game.play(waited_ms)
+    :on(_) | :ending(_) | :open => return false
+  }
+
+  @pressed_at = now
+  true
+}
+
+// The points so far, which climb while the switch is on.
+pub fn Session.score(self, now: Int) -> Int {
+  rounds = @game.rounds
+  if @phase(now) is :on(elapsed_ms) and not rounds.is_empty() {
+    return chase.total_points(rounds[..rounds.size - 1]) + elapsed_ms / ms_per_point
+  }
+
+  chase.total_points(rounds)
+}

@@ -1,0 +1,40 @@
+// Its switch goes off at 1200.
+fn woken() -> Session {
+  var session = Session()
+  _ = session.press(0)
+  session
+}
+
+test "the first press wakes the box, and isn't a round" {
+  expect Session().phase(5000) == :asleep
+  expect woken().phase(1199) == :on(1199)
+  expect woken().phase(1200) == :waiting(0)
+  expect woken().game.rounds.is_empty() and woken().score(600) == 0
+}
+
+test "a wait is timed from when the switch went off" {
+  var session = woken()
+  expect session.press(1700)
+  expect session.game.rounds[0].press.wait_ms == 500
+}
+
+test "points climb while the switch is on, and stop when it goes off" {
+  var session = woken()
+  expect session.press(3000)
+  expect [3000, 3420, 3999, 4000, 9000].map(now => session.score(now)) == [0, 42, 99, 100, 100]
+}
+
+test "pressing while the switch is on doesn't keep it on" {
+  var session = woken()
+  expect not session.press(1100)
+  expect session == woken()
+}
+
+test "the lid opens once the fortieth round has paid out" {
+  var session = woken()
+  for round in 1..=40 { expect session.press(round * 10_000) }
+  expect session.phase(400_099) == :on(99)
+  expect session.phase(400_100) == :ending(0)
+  expect session.phase(400_800) == :open
+  expect not session.press(400_200) and not session.press(500_000)
+}
