@@ -1,0 +1,34 @@
+.room {
+  display: grid;
+  grid-template: auto 1fr / minmax(0, 1fr);
+  min-height: 100dvh;
+  padding: 1rem clamp(0.75rem, 3vw, 2rem) 1.5rem;
+  overflow-x: clip;
+  background: #0e1c24 radial-gradient(ellipse at 50% 50%, #274a56, #0e1c24 80%) fixed;
+}
+
+header { display: flex; align-items: center; gap: 0.25rem; min-height: 2.5rem }
+h1 { margin: 0 auto 0 0; font-size: clamp(1.1rem, 4.5vw, 1.5rem); font-style: italic }
+
+.game {
+  display: flex;
+  flex-direction: column;
+  align-items: center;
+  justify-content: center;
+  gap: 0.75rem;
+}
+
+.scoreboard {
+  display: grid;
+  grid-template-columns: 1fr 1.4fr 1fr;
+  gap: 0;
+  width: min(100%, 30rem);
+  margin: 0;
+  text-align: center;
+}
+
+dt { color: var(--faint); font-size: 0.75rem; letter-spacing: 0.14em; text-transform: uppercase }
+dd { margin: 0; font: 700 1.75rem / 3.25rem var(--font-heading); font-variant-numeric: lining-nums tabular-nums }
+dd small { color: var(--faint); font-size: 1rem; font-weight: 400 }
+.points dd { font-size: 3.25rem; transition: color 200ms }
+.earning dd { color: var(--glow) }

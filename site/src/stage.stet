@@ -1,0 +1,28 @@
+// The picture of the box, which is all one button.
+import ./play
+import ./scene/scene { Scene }
+
+// This is a game of timing, so a press counts on the way down, and holding a key doesn't repeat it.
+pub fn press_key(event: KeyEvent) {
+  event.prevent_default()
+  if not event.repeat { play.press() }
+}
+
+pub view Stage() {
+  <div class="stage">
+    <button
+      id="switch"
+      class="plain"
+      aria-label="Flip the switch on"
+      autofocus
+      on.pointerdown={if event.button == 0 { play.press() }}
+      on.keydown.space={press_key(event)}
+      on.keydown.enter={press_key(event)}
+      on.keyup={if event.key == " " { event.prevent_default() }}
+      // A screen reader may click with neither a pointer nor a key.
+      on.click={if event.click_count == 0 { play.press() }}
+    >
+      <Scene session={play.session} phase={play.phase}/>
+    </button>
+  </div>
+}
