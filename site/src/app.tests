@@ -1,5 +1,5 @@
 import test_tabs { css, open_tab, wait }
-import ./player { is_lit, open_awake, scoreboard, switch }
+import ./player { is_lit, open_awake, play, scoreboard, switch }
 
 with test_tabs
 
@@ -83,4 +83,18 @@ test "hiding the tab doesn't keep the switch on" {
   tab.show()
   wait(50ms)
   expect scoreboard(tab) == ["1 / 40", "100", "0"] and not is_lit(tab)
+}
+
+test "the finger stays in at first, and later waits at the switch before it's pressed" {
+  tab = open_awake()
+  wait(800ms)
+  expect tab.attribute(css(".finger"), "transform") == "rotate(82)"
+  tab.press("space")
+  wait(300ms)
+  play(tab, "....")
+  wait(800ms)
+  expect tab.attribute(css(".finger"), "transform") == "rotate(-8)"
+  expect tab.attribute(css(".lever"), "transform") == "rotate(-30)"
+  tab.press("space")
+  expect tab.attribute(css(".lever"), "transform") == "rotate(26)"
 }

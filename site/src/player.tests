@@ -15,3 +15,14 @@ pub fn open_awake() -> BrowserTab {
   wait(1200ms)
   tab
 }
+
+// Plays rounds written in Morse, where "." is a short wait and "-" is a long one. It returns within
+// a fifth of a second of the switch going off.
+pub fn play(tab: BrowserTab, morse: Str) {
+  tab.set_frame_rate(10)
+  for mark in morse.bytes {
+    wait(if mark == '.' { 600ms } else { 1100ms })
+    tab.press("space")
+    while is_lit(tab) { wait(100ms) }
+  }
+}

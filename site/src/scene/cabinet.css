@@ -17,7 +17,7 @@
 .shine { fill: #fff; opacity: 0.6 }
 .focus-ring { fill: none; stroke: var(--focus-ring, none); stroke-width: 2 }
 
-.halo { fill: url(#halo); opacity: 0; pointer-events: none }
+.halo { fill: url(#halo); opacity: 0 }
 .glass { fill: #ffffff14; stroke: #8fa6b2; stroke-width: 2 }
 .filament { fill: none; stroke: #8fa6b2; stroke-width: 1.5; stroke-linejoin: round }
 .lit .halo { opacity: 1 }

@@ -1,7 +1,5 @@
 // The wooden box, and the bulb and the switch on top of it.
-
-pub const hinge_x = 622.0
-pub const hinge_y = 284.0
+import ./pose { hinge_x, hinge_y }
 
 const lever_off_degrees = -30.0
 const lever_throw_degrees = 56.0

@@ -1,22 +1,18 @@
 // The whole picture, from back to front.
 import ../rules/session { Phase, Session }
 import ./cabinet
+import ./finger { Finger }
+import ./pose { Pose }
 
 pub view Scene(session: Session, phase: Phase) {
-  live is_on = phase is :on(_)
+  live parts = Pose(session, phase)
 
-  <svg
-    viewBox="30 60 660 465"
-    aria-hidden="true"
-    style.display="block"
-    style.width="100%"
-    style.height="auto"
-    style.overflow="visible"
-  >
+  <svg viewBox="30 60 660 465" aria-hidden="true">
     <cabinet.Materials/>
-    <cabinet.Bulb is_lit={@is_on}/>
-    <cabinet.Lever lean={if @is_on { 1.0 } else { 0.0 }}/>
+    <cabinet.Bulb is_lit={phase is :on(_)}/>
+    <cabinet.Lever lean={@parts.lever}/>
+    <Finger degrees={@parts.finger}/>
     <cabinet.Body/>
-    <cabinet.Lid degrees={0.0}/>
+    <cabinet.Lid degrees={@parts.lid}/>
   </svg>
 }

@@ -1,0 +1,74 @@
+// Where the moving parts are at any moment. The finger is an arc that swings round a pivot inside
+// the box. Its tip's angle is in degrees, counterclockwise from three o'clock.
+import ../rules/chase
+import ../rules/guess { Guess }
+import ../rules/session { Phase, Session }
+
+pub const pivot_x = 355.0
+pub const pivot_y = 335.0
+pub const finger_radius = 160.0
+pub const hinge_x = 622.0
+pub const hinge_y = 284.0
+
+const hidden = 8.0
+const poised = 98.0
+const touching = 106.0
+const pushed = 131.0
+
+const retreat_ms = 360
+const flinch_ms = 220
+const lunge_ms = 450
+
+const lid_clearance = 27.0
+const lid_wide_open = 97.0
+
+// `lever` is 1 when the switch is on, and 0 when it's off.
+pub data Pose { finger: F64, lever: F64, lid: F64 }
+
+pub fn Pose.new(session: Session, phase: Phase) -> Pose {
+  finger = match phase {
+    :asleep | :open => hidden
+    :on(elapsed_ms) => attacking(session, elapsed_ms)
+    :waiting(waited_ms) => stalking(session.game.sealed, waited_ms)
+    :ending(elapsed_ms) => retreating(elapsed_ms)
+  }
+
+  Pose {
+    finger,
+    lever: if phase is :on(_) { min((pushed - finger) / (pushed - touching), 1.0) } else { 0.0 },
+    lid: if phase == :open { lid_wide_open } else { lid_resting_on(finger) },
+  }
+}
+
+fn blend(from: F64, to: F64, share: F64) -> F64 { from + (to - from) * share }
+
+fn eased(share: F64) -> F64 { share * share * (3.0 - 2.0 * share) }
+
+fn retreating(elapsed_ms: Int) -> F64 {
+  blend(pushed, hidden, eased(chase.progress(elapsed_ms, 0, retreat_ms)))
+}
+
+fn stalking(guess: Guess, waited_ms: Int) -> F64 {
+  max(retreating(waited_ms), blend(hidden, poised, chase.creep(guess, waited_ms)))
+}
+
+// The finger finishes its push at the very moment that the points stop.
+fn attacking(session: Session, elapsed_ms: Int) -> F64 {
+  on_ms = session.on_ms()
+  lunge = blend(hidden, pushed, chase.progress(elapsed_ms, on_ms - lunge_ms, lunge_ms))
+  round = session.game.rounds.last() else return lunge
+  start = min(stalking(round.guess, round.press.wait_ms), poised)
+  if round.is_hit() {
+    return blend(start, pushed, chase.progress(elapsed_ms, 0, on_ms))
+  }
+
+  max(lunge, blend(start, hidden, eased(chase.progress(elapsed_ms, 0, flinch_ms))))
+}
+
+// The tip lifts the lid until it has passed under it, and then the lid rests on the knuckles.
+fn lid_resting_on(finger: F64) -> F64 {
+  angle = min(finger, 60.0).to_radians()
+  across = hinge_x - (pivot_x + finger_radius * angle.cos())
+  up = hinge_y - (pivot_y - finger_radius * angle.sin())
+  max(0.0, (up.atan2(across) + (lid_clearance / across.hypot(up)).asin()).to_degrees())
+}
