@@ -98,3 +98,25 @@ test "the finger stays in at first, and later waits at the switch before it's pr
   tab.press("space")
   expect tab.attribute(css(".lever"), "transform") == "rotate(26)"
 }
+
+test "the meter follows the wait, and holds it while the switch is on" {
+  tab = open_awake()
+  wait(950ms)
+  expect tab.texts(css(".zone.current")) == ["short"]
+  wait(100ms)
+  expect tab.texts(css(".zone.current")) == ["long"]
+  wait(450ms)
+  tab.press("space")
+  wait(500ms)
+  expect tab.attribute(css(".needle"), "transform") == "translate(225.0 0)"
+  expect tab.count(css(".mood-startled")) == 1
+}
+
+test "a player who wanders off can carry on, with a long wait" {
+  tab = open_awake()
+  wait(1h)
+  expect tab.is_visible("Take your time. It’s a long one either way.")
+  tab.press("space")
+  wait(1100ms)
+  expect scoreboard(tab) == ["1 / 40", "100", "0"]
+}

@@ -1,6 +1,7 @@
 // The picture of the box, which is all one button.
 import ./play
 import ./scene/scene { Scene }
+import ./temper
 
 // This is a game of timing, so a press counts on the way down, and holding a key doesn't repeat it.
 pub fn press_key(event: KeyEvent) {
@@ -24,5 +25,6 @@ pub view Stage() {
     >
       <Scene session={play.session} phase={play.phase}/>
     </button>
+    <p class="remark">{temper.remark(play.phase, play.rounds)}</p>
   </div>
 }

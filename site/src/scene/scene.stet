@@ -1,11 +1,21 @@
 // The whole picture, from back to front.
 import ../rules/session { Phase, Session }
+import ../temper
 import ./cabinet
+import ./eyes { Eyes }
 import ./finger { Finger }
+import ./meter { Meter }
 import ./pose { Pose }
 
 pub view Scene(session: Session, phase: Phase) {
   live parts = Pose(session, phase)
+
+  // While the switch is on, the meter holds the wait that has just ended.
+  live waited_ms: Int? = match phase {
+    :waiting(ms) => ms
+    :on(_) => session.game.rounds.last().map(round => Int(round.press.wait_ms))
+    :asleep | :ending(_) | :open => none
+  }
 
   <svg viewBox="30 60 660 465" aria-hidden="true">
     <cabinet.Materials/>
@@ -13,6 +23,8 @@ pub view Scene(session: Session, phase: Phase) {
     <cabinet.Lever lean={@parts.lever}/>
     <Finger degrees={@parts.finger}/>
     <cabinet.Body/>
+    <Eyes mood={temper.mood(phase, session.game.rounds)}/>
+    <Meter waited_ms={@waited_ms}/>
     <cabinet.Lid degrees={@parts.lid}/>
   </svg>
 }
