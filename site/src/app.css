@@ -32,3 +32,30 @@ dd { margin: 0; font: 700 1.75rem / 3.25rem var(--font-heading); font-variant-nu
 dd small { color: var(--faint); font-size: 1rem; font-weight: 400 }
 .points dd { font-size: 3.25rem; transition: color 200ms }
 .earning dd { color: var(--glow) }
+
+/* This has room for the instructions or the tape, so that the box doesn't move when it's woken. */
+.desk { display: flex; flex-direction: column; align-items: center; gap: 0.4rem; width: 100%; min-height: 7.5rem }
+
+.instructions {
+  display: grid;
+  grid-auto-flow: column;
+  grid-auto-columns: 1fr;
+  gap: 0.6rem 2.5rem;
+  max-width: 58rem;
+  margin: 0;
+  padding: 0;
+  color: var(--faint);
+  list-style: none;
+}
+
+.instructions li { margin: 0 }
+.instructions b { display: block; color: var(--glow); font: 700 1.2rem var(--font-heading) }
+
+.following { margin: 0; color: var(--faint); font-size: 0.875rem; text-align: center; text-wrap: balance }
+.following b { color: var(--paper) }
+
+@media (max-width: 54rem) {
+  .desk { min-height: 14.5rem }
+  .instructions { grid-auto-flow: row; max-width: 28rem; padding-inline: 0.75rem; font-size: 0.95rem }
+  .instructions b { display: inline; font-size: 1.1rem }
+}

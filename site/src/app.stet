@@ -2,6 +2,7 @@ import ./play
 import ./rules/game { round_count }
 import ./rules/report
 import ./stage { Stage }
+import ./tape { Tape }
 
 view Page() {
   <main class="room dark" on.keydown.space={if event.target_is_self { stage.press_key(event) }}>
@@ -11,6 +12,14 @@ view Page() {
     <div class="game">
       <Scoreboard/>
       <Stage/>
+      <div class="desk">
+        if play.phase == :asleep {
+          <Instructions/>
+        } else {
+          <Tape game={play.session.game}/>
+          if 0 < play.rounds.size < round_count { <Following/> }
+        }
+      </div>
     </div>
   </main>
 }
@@ -23,4 +32,32 @@ view Scoreboard() {
     </div>
     <div><dt>"Caught"</dt><dd>"{report.total_hits(play.rounds)}"</dd></div>
   </dl>
+}
+
+view Instructions() {
+  <ol class="instructions">
+    <li>
+      <b>"Switch it on. "</b>
+      "Tap the box or press Space to wake it. After that, you score for as long as the light is on."
+    </li>
+    <li>
+      <b>"Pick your moment. "</b>
+      "When it switches off, press again after a short wait (under a second) or a long one."
+    </li>
+    <li>
+      <b>"Keep it guessing. "</b>
+      "If it has guessed which, its finger will be ready. You have forty rounds."
+    </li>
+  </ol>
+}
+
+view Following() {
+  live leader = play.session.game.sealed.predictor
+  live record = @leader.record(game.presses_of(play.rounds))
+
+  <p class="following">
+    "Following its best predictor, "
+    <b>{@leader.title}</b>
+    ", which has {@record} of {play.rounds.size} right."
+  </p>
 }

@@ -21,7 +21,9 @@ test "points climb until the switch is flipped off" {
   expect 48 <= (scoreboard(tab)[1].to_int() else 0) <= 50
   wait(700ms)
   expect scoreboard(tab) == ["1 / 40", "100", "0"]
+  expect tab.texts(css(".outcome")) == ["Fooled it! +100"]
   tab.press("enter")
+  expect tab.texts(css(".outcome")) == ["Caught! +30"]
   wait(1s)
   expect scoreboard(tab) == ["2 / 40", "130", "1"]
 }

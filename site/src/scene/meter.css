@@ -2,8 +2,8 @@ rect, .needle { stroke: var(--outline); stroke-width: 2.5; stroke-linejoin: roun
 .rim { fill: url(#brass) }
 .needle { fill: #fffaf0; stroke-width: 2 }
 
-.short { --tint: #63dccf }
-.long { --tint: #c4adff }
+.short { --tint: var(--short) }
+.long { --tint: var(--long) }
 .zone rect { fill: color-mix(in srgb, var(--tint) 14%, #17110e) }
 
 .zone text {

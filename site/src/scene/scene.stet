@@ -1,4 +1,5 @@
 // The whole picture, from back to front.
+import ../rules/chase
 import ../rules/session { Phase, Session }
 import ../temper
 import ./cabinet
@@ -26,5 +27,19 @@ pub view Scene(session: Session, phase: Phase) {
     <Eyes mood={temper.mood(phase, session.game.rounds)}/>
     <Meter waited_ms={@waited_ms}/>
     <cabinet.Lid degrees={@parts.lid}/>
+    if session.game.rounds.last() is some(round) and phase != :open {
+      <Outcome
+        key={session.game.rounds.size}
+        is_hit={round.is_hit()}
+        points={chase.last_points(session.game.rounds)}
+      />
+    }
   </svg>
+}
+
+// This floats up from the switch after each press.
+view Outcome(is_hit: Bool, points: Int) {
+  <text class="outcome" class.caught={is_hit} x="205" y="150">
+    if is_hit { "Caught! +{points}" } else { "Fooled it! +{points}" }
+  </text>
 }
