@@ -59,3 +59,20 @@ dd small { color: var(--faint); font-size: 1rem; font-weight: 400 }
   .instructions { grid-auto-flow: row; max-width: 28rem; padding-inline: 0.75rem; font-size: 0.95rem }
   .instructions b { display: inline; font-size: 1.1rem }
 }
+
+.open .desk { min-height: 0 }
+
+/* Where there's room, the box slides aside for its notes, and stays in view while they're read. */
+@media (min-width: 62rem) {
+  .room.open { grid-template-columns: repeat(2, minmax(0, 1fr)); column-gap: 2rem }
+  .open header { grid-column: 1 / -1 }
+  .open .game { position: sticky; top: 1rem; align-self: start; min-height: calc(100dvh - 5rem) }
+}
+
+@media (min-width: 62rem) and (prefers-reduced-motion: no-preference) {
+  .open .game { animation: make-room 700ms ease-in-out }
+}
+
+@keyframes make-room {
+  from { translate: calc(50% + 1rem) }
+}

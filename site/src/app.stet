@@ -1,3 +1,4 @@
+import ./notes/notes { Notes }
 import ./play
 import ./rules/game { round_count }
 import ./rules/report
@@ -5,7 +6,11 @@ import ./stage { Stage }
 import ./tape { Tape }
 
 view Page() {
-  <main class="room dark" on.keydown.space={if event.target_is_self { stage.press_key(event) }}>
+  <main
+    class="room dark"
+    class.open={play.is_open}
+    on.keydown.space={if event.target_is_self { stage.press_key(event) }}
+  >
     <header>
       <h1>"The Box That Knows You"</h1>
     </header>
@@ -21,6 +26,11 @@ view Page() {
         }
       </div>
     </div>
+    if play.is_open {
+      <Notes rounds={play.rounds}>
+        <button class="primary" on.click={play.start_over()}>"Play again"</button>
+      </Notes>
+    }
   </main>
 }
 

@@ -11,6 +11,7 @@ pub live phase = @session.phase(@now)
 pub live rounds = @session.game.rounds
 pub live score = @session.score(@now)
 pub live is_on = @phase is :on(_)
+pub live is_open = @phase == :open
 
 live is_moving = match @phase {
   :asleep | :open => false
@@ -32,4 +33,9 @@ task animate {
 pub fn press() {
   read_clock()
   _ = @session.press(@now)
+}
+
+pub fn start_over() {
+  @session = Session()
+  Window.focus("switch")
 }

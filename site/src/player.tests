@@ -26,3 +26,13 @@ pub fn play(tab: BrowserTab, morse: Str) {
     while is_lit(tab) { wait(100ms) }
   }
 }
+
+// Mostly short-short-long, with a few slips.
+pub const sample_game = "..-..-.--..-..-.-..-..--..-..-.-..-..-.."
+
+pub fn open_finished(morse: Str) -> BrowserTab {
+  tab = open_awake()
+  play(tab, morse)
+  wait(1s)
+  tab
+}

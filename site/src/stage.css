@@ -16,6 +16,8 @@ button {
   -webkit-tap-highlight-color: transparent;
 }
 
+button[aria-disabled="true"] { opacity: 1; cursor: default }
+
 /* The focus ring goes round the switch's knob, since one round the whole picture would spoil it. */
 button:focus-visible { --focus-ring: var(--glow) }
 

@@ -15,6 +15,7 @@ pub view Stage() {
       id="switch"
       class="plain"
       aria-label="Flip the switch on"
+      aria-disabled={play.session.game.is_over()}
       autofocus
       on.pointerdown={if event.button == 0 { play.press() }}
       on.keydown.space={press_key(event)}

@@ -1,7 +1,7 @@
 // The report's sentences.
-import ./rules/game { round_count }
-import ./rules/habit { Habit }
-import ./rules/luck
+import ../rules/game { round_count }
+import ../rules/habit { Habit }
+import ../rules/luck
 
 pub table verdict(hits: Int) -> Str {
   0..=13  => "You know the box."

@@ -1,4 +1,4 @@
-import ./rules/samples { run }
+import ../rules/samples { run }
 
 test "each kind of habit reads as a sentence" {
   expect sentence(run("", :long)) == "Given the choice, you go long."

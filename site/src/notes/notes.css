@@ -1,0 +1,27 @@
+.notes {
+  display: grid;
+  grid-template-columns: minmax(0, 1fr);
+  gap: 1.75rem;
+  width: min(100%, 40rem);
+  margin: 1rem auto auto;
+  padding: clamp(1rem, 3vw, 2rem);
+  border-radius: 4px;
+  background: var(--paper);
+  color: var(--outline);
+  box-shadow: 0 1rem 3rem #0007;
+}
+
+header { display: grid; gap: 0.75rem }
+h2, h3, p { margin: 0 }
+h2 { font-size: clamp(1.75rem, 3vw, 2.4rem); line-height: 1.1 }
+h3 { font-size: 1.35rem }
+strong { color: var(--caught) }
+.explanation { margin: 0.2rem 0 0.75rem; color: var(--ink-faint); font-size: 0.875rem }
+
+@media (prefers-reduced-motion: no-preference) {
+  .notes { animation: arrive 600ms 500ms ease-out backwards }
+}
+
+@keyframes arrive {
+  from { opacity: 0; translate: 0 2rem }
+}

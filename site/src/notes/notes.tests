@@ -1,0 +1,59 @@
+import test_tabs { BrowserTab, css, role, wait }
+import ../player { open_awake, open_finished, play, sample_game, scoreboard, switch }
+
+with test_tabs
+
+// The rounds that have a mark of this kind in one line's strip.
+fn marked_rounds(tab: BrowserTab, line: Int, kind: Str) -> List<Int> {
+  List
+    .filled_by(40, i => i + 1)
+    .filter(
+      round => tab.count(css(".finding:nth-child({line}) {kind}[x='{(round - 1) * 10}']")) == 1
+    )
+}
+
+// The figures in this file were worked out separately from the page's code.
+test "the report lists each habit, with how often and where it betrayed the player" {
+  tab = open_finished(sample_game)
+  expect tab.texts(css("h2")) == ["You’re a creature of habit."]
+  expect tab.texts(css(".summary")) == [
+    "The box caught you in 31 of 40 rounds. Tossing a coin would do this badly in under 1% of games.",
+  ]
+  expect tab.texts(css(".finding")) == [
+    "After short-long, you go short. You did that 11 times out of 13. 8 hits in 9 bets",
+    "After long-short, you go short. You did that 10 times out of 13. 7 hits in 9 bets",
+    "Given the choice, you go short. You did that 25 times out of 40. 7 hits in 13 bets",
+    "After short-short, you go long. You did that 10 times out of 10. 6 hits in 6 bets",
+    "After long, you go short. You did that 13 times out of 15. 1 hit in 1 bet",
+    "Blind guesses With no habit to go on, it guesses short. 2 hits in 2 bets",
+  ]
+  expect tab.texts(css(".total .hits")) == ["31 hits in 40 bets"]
+  expect scoreboard(tab)[2] == "31" and tab.count(css(".cell.hit")) == 31
+  expect marked_rounds(tab, 1, ".bet") == [16, 18, 21, 24, 28, 31, 33, 36, 39]
+  expect marked_rounds(tab, 1, ".won") == [16, 18, 21, 28, 31, 33, 36, 39]
+}
+
+test "the report waits for round forty, and a player who presses on doesn't lose it" {
+  tab = open_awake()
+  play(tab, ".".repeat(39))
+  wait(2s)
+  expect not tab.is_visible("Play again")
+  for _ in 0..8 {
+    tab.press("space")
+    wait(500ms)
+  }
+
+  expect tab.is_visible("Play again")
+  expect tab.texts(css(".total .hits")) == ["39 hits in 40 bets"]
+  expect tab.count(css(".seal")) == 0
+}
+
+test "playing again starts with a box that knows nothing" {
+  tab = open_finished("-".repeat(40))
+  tab.click("Play again")
+  expect scoreboard(tab) == ["0 / 40", "0", "0"] and tab.is_focused(switch)
+  tab.press("space")
+  wait(1200ms)
+  play(tab, "-")
+  expect tab.count(role(:img, "Round 1: guessed short, was long")) == 1
+}
