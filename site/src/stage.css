@@ -4,6 +4,9 @@
   width: min(100%, max(24rem, (100dvh - 20rem) * 1.42));
 }
 
+/* The open lid and the cards stand above the top of the picture. */
+.open { margin-top: min(3.5rem, 8%) }
+
 button {
   display: block;
   width: 100%;

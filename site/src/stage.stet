@@ -10,7 +10,7 @@ pub fn press_key(event: KeyEvent) {
 }
 
 pub view Stage() {
-  <div class="stage">
+  <div class="stage" class.open={play.is_open}>
     <button
       id="switch"
       class="plain"
@@ -26,6 +26,8 @@ pub view Stage() {
     >
       <Scene session={play.session} phase={play.phase}/>
     </button>
-    <p class="remark">{temper.remark(play.phase, play.rounds)}</p>
+    if not play.is_open {
+      <p class="remark">{temper.remark(play.phase, play.rounds)}</p>
+    }
   </div>
 }

@@ -13,6 +13,7 @@
 
 header { display: grid; gap: 0.75rem }
 h2, h3, p { margin: 0 }
+h2, h3 { font-family: var(--font-heading) }
 h2 { font-size: clamp(1.75rem, 3vw, 2.4rem); line-height: 1.1 }
 h3 { font-size: 1.35rem }
 strong { color: var(--caught) }

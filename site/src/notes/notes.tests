@@ -57,3 +57,15 @@ test "playing again starts with a box that knows nothing" {
   play(tab, "-")
   expect tab.count(role(:img, "Round 1: guessed short, was long")) == 1
 }
+
+test "the lid opens on the three worst habits" {
+  tab = open_finished(sample_game)
+  expect tab.count(css(".lid.thrown")) == 1
+  expect tab.texts(css(".habit-card text")) == [
+    "betrayed you 8×", "betrayed you 7×", "Given the choice,", "you go short", "betrayed you 7×",
+  ]
+
+  // The first two cards are short-long and long-short, and both lead to short.
+  expect tab.count(css(".habit-card .paper + g > .short + .long + .arrow + .short")) == 1
+  expect tab.count(css(".habit-card .paper + g > .long + .short + .arrow + .short")) == 1
+}

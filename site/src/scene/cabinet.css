@@ -26,3 +26,7 @@
 
 /* The glow is slow, so that quick presses can't make the room strobe. */
 .halo { transition: opacity 350ms }
+
+@media (prefers-reduced-motion: no-preference) {
+  .thrown { transition: rotate 600ms cubic-bezier(0.4, 1.4, 0.6, 1) }
+}

@@ -49,9 +49,9 @@ view Corner(...g) {
   </g>
 }
 
-pub view Lid(degrees: F64) {
+pub view Lid(degrees: F64, is_thrown: Bool) {
   <g transform="translate({hinge_x} {hinge_y})">
-    <g class="lid" style.rotate="{degrees}deg">
+    <g class="lid" class.thrown={is_thrown} style.rotate="{degrees}deg">
       <rect class="plank" x="-282" y="-20" width="290" height="20" rx="5"/>
       <rect class="brass" x="-52" y="-14" width="52" height="9" rx="4"/>
     </g>

@@ -3,6 +3,7 @@ import ../rules/chase
 import ../rules/session { Phase, Session }
 import ../temper
 import ./cabinet
+import ./cards { Cards }
 import ./eyes { Eyes }
 import ./finger { Finger }
 import ./meter { Meter }
@@ -23,10 +24,11 @@ pub view Scene(session: Session, phase: Phase) {
     <cabinet.Bulb is_lit={phase is :on(_)}/>
     <cabinet.Lever lean={@parts.lever}/>
     <Finger degrees={@parts.finger}/>
+    if phase == :open { <Cards rounds={session.game.rounds}/> }
     <cabinet.Body/>
     <Eyes mood={temper.mood(phase, session.game.rounds)}/>
     <Meter waited_ms={@waited_ms}/>
-    <cabinet.Lid degrees={@parts.lid}/>
+    <cabinet.Lid degrees={@parts.lid} is_thrown={phase == :open}/>
     if session.game.rounds.last() is some(round) and phase != :open {
       <Outcome
         key={session.game.rounds.size}
