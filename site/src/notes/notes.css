@@ -1,4 +1,11 @@
 .notes {
+  /* The table and the buttons take their colors from these. */
+  --background: var(--paper);
+  --card: var(--paper);
+  --muted: #eadcbd;
+  --muted-foreground: var(--ink-faint);
+  --border: #2a160d26;
+
   display: grid;
   grid-template-columns: minmax(0, 1fr);
   gap: 1.75rem;

@@ -2,6 +2,7 @@
 import ../rules/game { Round }
 import ../rules/report
 import ./habits { Habits }
+import ./standings { Standings }
 import ./wording
 
 // Its children are the buttons that go under the verdict.
@@ -24,6 +25,13 @@ pub view Notes(rounds: List<Round>, children: view()) {
         "Each strip is your forty rounds. The tall marks are where the box bet on that habit, and the solid ones are where it betrayed you."
       </p>
       <Habits rounds={rounds}/>
+    </section>
+    <section>
+      <h3>"How it guessed"</h3>
+      <p class="explanation">
+        "Six predictors each made a guess before every press. The box followed whichever had been right most often so far, and sealed that guess before you moved."
+      </p>
+      <Standings rounds={rounds}/>
     </section>
   </article>
 }

@@ -69,3 +69,15 @@ test "the lid opens on the three worst habits" {
   expect tab.count(css(".habit-card .paper + g > .short + .long + .arrow + .short")) == 1
   expect tab.count(css(".habit-card .paper + g > .long + .short + .arrow + .short")) == 1
 }
+
+test "the predictors are ranked by their records, with the rounds that each was followed for" {
+  tab = open_finished(sample_game)
+  expect tab.texts(css("tbody tr")) == [
+    "Two back What follows your last two 32 25 22",
+    "Three back What follows your last three 32 0 0",
+    "Four back What follows your last four 32 0 0",
+    "Favorite Which wait you pick most 25 15 9",
+    "One back What follows your last wait 24 0 0",
+    "Nerves How you take winning and losing 24 0 0",
+  ]
+}

@@ -1,0 +1,50 @@
+// The report's table of predictors.
+import fields
+import extra/data_table
+import ../rules/game { Round, presses_of }
+import ../rules/predictor { Predictor }
+import ../rules/report
+
+data Standing { title: Text, method: Text, right: Int, followed: Int, hits: Int }
+Standing is fields.Fields
+
+table method(predictor: Predictor) -> Str {
+  :favorite   => "Which wait you pick most"
+  :one_back   => "What follows your last wait"
+  :two_back   => "What follows your last two"
+  :three_back => "What follows your last three"
+  :four_back  => "What follows your last four"
+  :nerves     => "How you take winning and losing"
+}
+
+fn standing(predictor: Predictor, rounds: [Round]) -> Standing {
+  tally = report.tally_of(predictor, rounds)
+  Standing {
+    title: predictor.title,
+    method: method(predictor),
+    right: predictor.record(presses_of(rounds)),
+    followed: tally.bets,
+    hits: tally.hits,
+  }
+}
+
+pub view Standings(rounds: List<Round>) {
+  live rows = Predictor.all.map(one => standing(one, rounds))
+  live columns = [
+    data_table.column("title", "Predictor", sortable: false, cell_class: "wrap"),
+    data_table.column("right", "Right"),
+    data_table.column("followed", "Followed"),
+    data_table.column("hits", "Hits"),
+  ]
+  live table = data_table.table(@rows, row => row.title, @columns, default_sort: "-right")
+
+  <data_table.Table table={@table} label="Predictors">
+    view cell(row, field) {
+      if field == "title" {
+        <div><b>{row.title}</b><div class="muted"><small>{row.method}</small></div></div>
+      } else {
+        "{@table.cell_text(row, field)}"
+      }
+    }
+  </data_table.Table>
+}
