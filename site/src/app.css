@@ -51,6 +51,8 @@ dd small { color: var(--faint); font-size: 1rem; font-weight: 400 }
 .instructions li { margin: 0 }
 .instructions b { display: block; color: var(--glow); font: 700 1.2rem var(--font-heading) }
 
+.best { margin: 0; font: italic 1.05rem / 1.3 var(--font-heading) }
+
 .following { margin: 0; color: var(--faint); font-size: 0.875rem; text-align: center; text-wrap: balance }
 .following b { color: var(--paper) }
 

@@ -1,4 +1,7 @@
+import widgets/toasts
+import ./best
 import ./notes/notes { Notes }
+import ./notes/share { CopyResult }
 import ./play
 import ./rules/game { round_count }
 import ./rules/report
@@ -20,6 +23,7 @@ view Page() {
       <div class="desk">
         if play.phase == :asleep {
           <Instructions/>
+          if best.points > 0 { <BestScore is_new={false}/> }
         } else {
           <Tape game={play.session.game}/>
           if 0 < play.rounds.size < round_count { <Following/> }
@@ -29,8 +33,11 @@ view Page() {
     if play.is_open {
       <Notes rounds={play.rounds}>
         <button class="primary" on.click={play.start_over()}>"Play again"</button>
+        <CopyResult rounds={play.rounds}/>
+        <BestScore is_new={best.is_new}/>
       </Notes>
     }
+    <toasts.ToastList/>
   </main>
 }
 
@@ -69,5 +76,13 @@ view Following() {
     "Following its best predictor, "
     <b>{@leader.title}</b>
     ", which has {@record} of {play.rounds.size} right."
+  </p>
+}
+
+view BestScore(is_new: Bool) {
+  points = best.points.with_commas()
+
+  <p class="best">
+    if is_new { "A new best: {points} points!" } else { "Your best is {points} points." }
   </p>
 }

@@ -1,4 +1,6 @@
 // The state of the game on the page.
+import ./best
+import ./rules/chase
 import ./rules/session { Session }
 
 // By this far into a wait, nothing is left moving.
@@ -32,7 +34,8 @@ task animate {
 
 pub fn press() {
   read_clock()
-  _ = @session.press(@now)
+  if not @session.press(@now) { return }
+  if @session.game.is_over() { best.record(chase.total_points(@rounds)) }
 }
 
 pub fn start_over() {
