@@ -7,6 +7,7 @@ import ./rules/game { round_count }
 import ./rules/report
 import ./stage { Stage }
 import ./tape { Tape }
+import ./toolbar { Toolbar }
 
 view Page() {
   <main
@@ -16,6 +17,7 @@ view Page() {
   >
     <header>
       <h1>"The Box That Knows You"</h1>
+      <Toolbar/>
     </header>
     <div class="game">
       <Scoreboard/>

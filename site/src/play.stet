@@ -2,6 +2,7 @@
 import ./best
 import ./rules/chase
 import ./rules/session { Session }
+import ./sound
 
 // By this far into a wait, nothing is left moving.
 const stillness_ms = 6000
@@ -28,7 +29,10 @@ task animate {
 
   loop {
     _ = await Window.next_frame()
+    (was_on, was_open) = (@is_on, @is_open)
     read_clock()
+    if was_on and not @is_on { sound.switch_off() }
+    if @is_open and not was_open { sound.lid_opens() }
   }
 }
 
@@ -36,9 +40,14 @@ pub fn press() {
   read_clock()
   if not @session.press(@now) { return }
   if @session.game.is_over() { best.record(chase.total_points(@rounds)) }
+
+  sound.switch_on()
+  round = @rounds.last() else return
+  if round.is_hit() { sound.caught() } else { sound.chime(@session.on_ms()) }
 }
 
 pub fn start_over() {
   @session = Session()
+  sound.chime.stop()
   Window.focus("switch")
 }

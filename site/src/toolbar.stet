@@ -1,0 +1,34 @@
+import icons { Icon }
+import widgets/tooltips
+import ./play
+import ./sound
+
+pub view Toolbar() {
+  if play.phase != :asleep {
+    <button
+      class="ghost icon"
+      aria-label="Start over"
+      data-tip="Start over"
+      on.click={play.start_over()}
+    >
+      <Icon name={icons.rotate_ccw}/>
+    </button>
+  }
+  <button
+    class="ghost icon"
+    aria-label="Mute"
+    data-tip="Mute"
+    aria-pressed={sound.is_muted}
+    on.click={toggle_sound(event)}
+  >
+    <Icon name={if sound.is_muted { icons.volume_x } else { icons.volume_2 }}/>
+  </button>
+  <tooltips.Tooltips/>
+}
+
+fn toggle_sound(event: PointerEvent) {
+  sound.toggle()
+
+  // Someone who reached for the mouse in mid-game still expects Space to flip the switch.
+  if event.click_count > 0 { Window.focus("switch") }
+}

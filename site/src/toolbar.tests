@@ -1,0 +1,34 @@
+import test_tabs { css, wait }
+import ./player { is_lit, open_awake, play, scoreboard }
+
+with test_tabs
+
+test "muting is remembered, and doesn't take Space away from the switch" {
+  tab = open_awake()
+  expect tab.attribute("Mute", "aria-pressed") == "false"
+  tab.click("Mute")
+  tab.press("space")
+  expect scoreboard(tab)[0] == "1 / 40"
+  tab.reload()
+  expect tab.attribute("Mute", "aria-pressed") == "true"
+}
+
+test "Space on another button presses that, and not the switch" {
+  tab = open_awake()
+  tab.press_in("Mute", "space")
+  expect tab.attribute("Mute", "aria-pressed") == "true" and tab.is_focused("Mute")
+  expect scoreboard(tab)[0] == "0 / 40"
+}
+
+test "starting over while the switch is on leaves nothing of the game" {
+  tab = open_awake()
+  play(tab, "..")
+  wait(2s)
+  tab.press("space")
+  expect is_lit(tab)
+  tab.click("Start over")
+  wait(5s)
+  expect scoreboard(tab) == ["0 / 40", "0", "0"] and not is_lit(tab)
+  expect tab.is_visible("Please don’t touch the switch.")
+  expect tab.count(css(".best")) == 0
+}
