@@ -1,9 +1,10 @@
-import test_tabs { css, open_tab, wait }
-import ./player { is_lit, open_awake, play, scoreboard, switch }
+import test_tabs { css, open_tab, role, wait }
+import ./player { is_lit, open_awake, open_muted, play, sample_game, scoreboard, switch }
 
 with test_tabs
 
 test "the first press lights the bulb and wakes the box, but isn't a round" {
+  set_time_limit(120s)
   tab = open_tab("/")
   expect not is_lit(tab)
   tab.click(switch)
@@ -121,4 +122,31 @@ test "a player who wanders off can carry on, with a long wait" {
   tab.press("space")
   wait(1100ms)
   expect scoreboard(tab) == ["1 / 40", "100", "0"]
+}
+
+test "a screen reader can press the switch, and is told how the round went" {
+  tab = open_awake()
+  wait(1500ms)
+  tab.fire_event(switch, "click")
+  expect tab.has_text(role(:status), "Round 1: fooled it.")
+}
+
+test "the page fits a small phone from start to finish" {
+  set_time_limit(120s)
+  tab = open_muted()
+  tab.resize(340, 640)
+  expect not tab.overflows_horizontally(css("html, .desk"))
+  before = tab.bounding_box(switch)
+  tab.tap(switch)
+  wait(1200ms)
+  expect tab.bounding_box(switch) == before
+  play(tab, sample_game)
+  wait(1s)
+  expect tab.is_visible("Play again")
+  expect not tab.overflows_horizontally(css("html, .desk, .notes"))
+}
+
+test "nothing that a person does at random breaks the page" {
+  set_time_limit(120s)
+  open_tab("/").run_random_steps(80)
 }

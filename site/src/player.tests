@@ -1,5 +1,5 @@
 // Helpers that play the page as a person would.
-import test_tabs { BrowserTab, css, open_tab, wait }
+import test_tabs { BrowserTab, css, open_blank_tab, wait }
 
 pub const switch = "Flip the switch on"
 
@@ -8,9 +8,17 @@ pub fn is_lit(tab: BrowserTab) -> Bool { tab.count(css(".bulb.lit")) == 1 }
 // The rounds played, the points and the times caught.
 pub fn scoreboard(tab: BrowserTab) -> List<Text> { tab.texts(css(".scoreboard dd")) }
 
+// Sound needs a real browser, where a whole game is many times slower.
+pub fn open_muted() -> BrowserTab {
+  tab = open_blank_tab()
+  tab.store(:local, "muted", "true")
+  tab.visit("/")
+  tab
+}
+
 // A page whose first wait has just begun.
 pub fn open_awake() -> BrowserTab {
-  tab = open_tab("/")
+  tab = open_muted()
   tab.press("space")
   wait(1200ms)
   tab

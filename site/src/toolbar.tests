@@ -1,10 +1,12 @@
-import test_tabs { css, wait }
+import test_tabs { css, open_tab, wait }
 import ./player { is_lit, open_awake, play, scoreboard }
 
 with test_tabs
 
 test "muting is remembered, and doesn't take Space away from the switch" {
   tab = open_awake()
+  tab.click("Mute")
+  expect tab.stored(:local, "muted") == "false"
   expect tab.attribute("Mute", "aria-pressed") == "false"
   tab.click("Mute")
   tab.press("space")
@@ -16,7 +18,7 @@ test "muting is remembered, and doesn't take Space away from the switch" {
 test "Space on another button presses that, and not the switch" {
   tab = open_awake()
   tab.press_in("Mute", "space")
-  expect tab.attribute("Mute", "aria-pressed") == "true" and tab.is_focused("Mute")
+  expect tab.attribute("Mute", "aria-pressed") == "false" and tab.is_focused("Mute")
   expect scoreboard(tab)[0] == "0 / 40"
 }
 
@@ -31,4 +33,14 @@ test "starting over while the switch is on leaves nothing of the game" {
   expect scoreboard(tab) == ["0 / 40", "0", "0"] and not is_lit(tab)
   expect tab.is_visible("Please don’t touch the switch.")
   expect tab.count(css(".best")) == 0
+}
+
+test "sound starts out on, and a catch and an escape both play with it" {
+  set_time_limit(120s)
+  tab = open_tab("/")
+  expect tab.attribute("Mute", "aria-pressed") == "false"
+  tab.press("space")
+  wait(1200ms)
+  play(tab, ".-")
+  expect scoreboard(tab) == ["2 / 40", "130", "1"]
 }
