@@ -66,15 +66,22 @@ dd small { color: var(--faint); font-size: 1rem; font-weight: 400 }
 
 /* Where there's room, the box slides aside for its notes, and stays in view while they're read. */
 @media (min-width: 62rem) {
-  .room.open { grid-template-columns: repeat(2, minmax(0, 1fr)); column-gap: 2rem }
+  .room.open { --slide: calc(50% + 1rem); grid-template-columns: repeat(2, minmax(0, 1fr)); column-gap: 2rem }
   .open header { grid-column: 1 / -1 }
   .open .game { position: sticky; top: 1rem; align-self: start; min-height: calc(100dvh - 5rem) }
 }
 
-@media (min-width: 62rem) and (prefers-reduced-motion: no-preference) {
+@media (prefers-reduced-motion: no-preference) {
   .open .game { animation: make-room 700ms ease-in-out }
 }
 
 @keyframes make-room {
-  from { translate: calc(50% + 1rem) }
+  from { translate: var(--slide, 0) }
+}
+
+/* A phone on its side has the box on the left, and everything else on the right. */
+@media (orientation: landscape) and (max-height: 30rem) and (max-width: 62rem) {
+  .room { padding-block: 0.25rem }
+  .game { display: grid; grid-template-columns: repeat(2, minmax(0, 1fr)); align-content: center; row-gap: 0 }
+  .game > :global(.stage) { grid-area: 1 / 1 / 3 }
 }

@@ -150,3 +150,10 @@ test "nothing that a person does at random breaks the page" {
   set_time_limit(120s)
   open_tab("/").run_random_steps(80)
 }
+
+test "the whole box is in view on a phone that's on its side" {
+  tab = open_muted()
+  tab.resize(800, 360)
+  box = tab.bounding_box(switch)
+  expect box.y + box.height <= 360.0
+}

@@ -1,8 +1,7 @@
 .notes {
   /* The table and the buttons take their colors from these. */
   --background: var(--paper);
-  --card: var(--paper);
-  --muted: #eadcbd;
+  --secondary: #eadcbd;
   --muted-foreground: var(--ink-faint);
   --border: #2a160d26;
 
@@ -17,6 +16,8 @@
   color: var(--outline);
   box-shadow: 0 1rem 3rem #0007;
 }
+
+.notes :global(table), .notes :global(tr), .notes :global(th), .notes :global(td) { background: var(--paper) }
 
 header { display: grid; gap: 0.75rem }
 h2, h3, p { margin: 0 }
