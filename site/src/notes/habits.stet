@@ -19,7 +19,10 @@ view Line(finding: Finding, rounds: List<Round>) {
       if finding.habit is some(found) {
         evidence = found.evidence(presses_of(rounds))
         <h4>{wording.sentence(found)}</h4>
-        <p class="evidence">"You did that {evidence.kept} times out of {evidence.chances}."</p>
+        <p class="evidence">
+          "You did that {evidence.kept} times out of {evidence.chances}"
+          if evidence.is_convincing() { "." } else { ", so you shook it off." }
+        </p>
       } else {
         <h4>"Blind guesses"</h4>
         <p class="evidence">"With no habit to go on, it guesses short."</p>

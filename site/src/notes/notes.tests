@@ -81,3 +81,13 @@ test "the predictors are ranked by their records, with the rounds that each was 
     "Nerves How you take winning and losing 24 0 0",
   ]
 }
+
+test "a player who beats the box is told so, and which habits they shook off" {
+  tab = open_finished("--..-.-..--.---.....-.--.-..-----..-...-")
+  expect tab.texts(css("h2")) == ["You know the box."]
+  expect tab.count(css(".mood-sulking")) == 1
+  expect tab.texts(css(".finding"))[..2] == [
+    "When you fool it, you change pace. You did that 12 times out of 27, so you shook it off. 4 hits in 12 bets",
+    "When it catches you, you change pace. You did that 8 times out of 12. 3 hits in 6 bets",
+  ]
+}
