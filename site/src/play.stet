@@ -8,7 +8,7 @@ import ./sound
 const stillness_ms = 6000
 
 pub var session = Session()
-var now = 0
+var now: Size = 0
 
 pub live phase = @session.phase(@now)
 pub live rounds = @session.game.rounds

@@ -59,6 +59,8 @@ pub fn last_points(rounds: [Round]) -> Int {
 }
 
 pub fn total_points(rounds: [Round]) -> Int {
+  claim 10 * rounds.size <= result <= 200 * rounds.size
+
   var total = 0
   for played in 1..=rounds.size { total += last_points(rounds[..played]) }
   total

@@ -12,10 +12,11 @@ pub data Guess {
   habit: Habit?,
   // This is how far the predictor's right answers outnumber its wrong ones, up to a limit.
   confidence: Int,
-  expected_ms: Int,
+  expected_ms: Size,
 }
 
 pub fn Guess.after(earlier: [Press]) -> Guess {
+  claim never panics
   claim result.wait == result.predictor.predict(earlier)
   claim every other: Predictor { other.record(earlier) <= result.predictor.record(earlier) }
   claim if result.habit is some(reason) {
@@ -30,7 +31,7 @@ pub fn Guess.after(earlier: [Press]) -> Guess {
 }
 
 // The middle one of the player's last three waits of this kind, so that one odd wait is ignored.
-fn usual_ms(wait: Wait, earlier: [Press]) -> Int {
+fn usual_ms(wait: Wait, earlier: [Press]) -> Size {
   alike = earlier.filter(other => other.wait() == wait).map(other => other.wait_ms)
   recent = alike.last_items(3).sorted()
   if recent.is_empty() { return press.long_wait_ms }

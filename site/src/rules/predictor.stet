@@ -22,6 +22,8 @@ pub fn Predictor.habit(self, earlier: [Press]) -> Habit? {
 // The habits whose cue has just come, most particular first, so that a predictor falls back on a
 // shorter run when a long one hasn't been repeated yet.
 fn Predictor.suspects(self, earlier: [Press]) -> List<Habit> {
+  claim every suspect in result { suspect.next_wait(earlier) is not none }
+
   var suspects = List<Habit>()
   if self == :nerves and earlier.last() is some(last) {
     for changes in [false, true] { suspects.push(:reaction(last.was_caught, changes)) }
@@ -36,6 +38,8 @@ fn Predictor.suspects(self, earlier: [Press]) -> List<Habit> {
 
 // With no habit to go on, a predictor counts on the player's impatience.
 pub fn Predictor.predict(self, earlier: [Press]) -> Wait {
+  claim never panics
+
   found = @habit(earlier) else return :short
   found.next_wait(earlier) else panic("a suspect's cue has always just come")
 }

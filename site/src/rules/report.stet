@@ -29,6 +29,7 @@ spec fn is_exact(finding: Finding, rounds: [Round]) -> Bool {
 
 // Every habit that the box bet on, starting with the one that betrayed the player most often.
 pub fn findings(rounds: [Round]) -> List<Finding> {
+  claim never panics
   claim every finding in result { is_exact(finding, rounds) }
 
   // No round or hit is left out, or counted twice.
@@ -61,6 +62,7 @@ pub fn findings(rounds: [Round]) -> List<Finding> {
 
 // The rounds in which the box followed this predictor.
 pub fn tally_of(predictor: Predictor, rounds: [Round]) -> Tally {
+  claim never panics
   claim result.bets == rounds.count(round => round.guess.predictor == predictor)
   claim result.hits == rounds.count(round => round.guess.predictor == predictor and round.is_hit())
 

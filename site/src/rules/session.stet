@@ -14,7 +14,7 @@ pub type Phase =
   | ending(elapsed_ms: Int)
   | open
 
-pub type Session { pub readonly game: Game, pressed_at: Int? }
+pub type Session { pub readonly game: Game, pressed_at: Size? }
 
 pub fn Session.new() -> Session { Session { game: Game(), pressed_at: none } }
 
@@ -23,7 +23,9 @@ pub fn Session.on_ms(self) -> Int {
   if @game.rounds.is_empty() { waking_ms } else { chase.last_points(@game.rounds) * ms_per_point }
 }
 
-pub fn Session.phase(self, now: Int) -> Phase {
+pub fn Session.phase(self, now: Size) -> Phase {
+  claim never panics
+
   on_at = @pressed_at else return :asleep
   off_for = now - on_at - @on_ms()
   if off_for < 0 { return :on(now - on_at) }
@@ -32,7 +34,9 @@ pub fn Session.phase(self, now: Int) -> Phase {
 }
 
 // Returns false if the press did nothing, because the switch is already on or the game is over.
-pub fn Session.press(edit self, now: Int) -> Bool {
+pub fn Session.press(edit self, now: Size) -> Bool {
+  claim never panics
+  claim terminates
   claim result == (old @phase(now) is :asleep | :waiting(_))
   claim if old @phase(now) is :waiting(_) {
     @game.rounds.size == old @game.rounds.size + 1
@@ -51,7 +55,9 @@ pub fn Session.press(edit self, now: Int) -> Bool {
 }
 
 // The points so far, which climb while the switch is on.
-pub fn Session.score(self, now: Int) -> Int {
+pub fn Session.score(self, now: Size) -> Int {
+  claim never panics
+
   rounds = @game.rounds
   if @phase(now) is :on(elapsed_ms) and not rounds.is_empty() {
     return chase.total_points(rounds[..rounds.size - 1]) + elapsed_ms / ms_per_point
