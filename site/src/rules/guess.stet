@@ -19,8 +19,18 @@ pub fn Guess.after(earlier: [Press]) -> Guess {
   claim never panics
   claim result.wait == result.predictor.predict(earlier)
   claim every other: Predictor { other.record(earlier) <= result.predictor.record(earlier) }
+  claim every simpler: Predictor {
+    if Int(simpler) < Int(result.predictor) {
+      simpler.record(earlier) < result.predictor.record(earlier)
+    }
+  }
+
+  // The report puts the round down to this habit, so it has to be the one that was really bet on.
+  claim result.habit == result.predictor.habit(earlier)
   claim if result.habit is some(reason) {
     reason.evidence(earlier).is_convincing() and reason.next_wait(earlier) == result.wait
+  } else {
+    result.wait == :short
   }
 
   best = leader(earlier)

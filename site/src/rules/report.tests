@@ -24,3 +24,12 @@ test "every round is put down to one predictor" {
   expect Predictor.all.sum(predictor => tally_of(predictor, rounds).bets) == 40
   expect Predictor.all.sum(predictor => tally_of(predictor, rounds).hits) == total_hits(rounds)
 }
+
+test "a round that Four back guessed is put down to its habit, and isn't a blind guess" {
+  rounds = game_of("....-".repeat(8)).rounds[35..]
+  expect tally_of(:four_back, rounds) == Tally { bets: 5, hits: 5 }
+  expect findings(rounds).map(finding => finding.habit) == [
+    run("...-", :short), run("..-.", :short), run(".-..", :short), run("-...", :short),
+    run("....", :long),
+  ]
+}
