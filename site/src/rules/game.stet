@@ -7,9 +7,17 @@ pub const round_count = 40
 pub data Round { guess: Guess, press: Press }
 
 // Whether the box guessed right.
-pub fn Round.is_hit(self) -> Bool { @guess.wait == @press.wait() }
+pub fn Round.is_hit(self) -> Bool {
+  claim result == ((@guess.wait == :short) == (@press.wait_ms < 1000))
 
-pub fn presses_of(rounds: [Round]) -> List<Press> { rounds.map(round => round.press) }
+  @guess.wait == @press.wait()
+}
+
+pub fn presses_of(rounds: [Round]) -> List<Press> {
+  claim result.size == rounds.size and every i in 0..rounds.size { result[i] == rounds[i].press }
+
+  rounds.map(round => round.press)
+}
 
 pub type Game { pub readonly rounds: List<Round>, pub readonly sealed: Guess }
   claim @rounds.size <= 40

@@ -15,16 +15,34 @@ pub type Phase =
   | open
 
 pub type Session { pub readonly game: Game, pressed_at: Size? }
+  claim if @pressed_at is none { @game.rounds.is_empty() }
 
-pub fn Session.new() -> Session { Session { game: Game(), pressed_at: none } }
+pub fn Session.new() -> Session {
+  claim every now: Size { result.phase(now) == :asleep }
+
+  Session { game: Game(), pressed_at: none }
+}
 
 // How long the latest press keeps the switch on.
 pub fn Session.on_ms(self) -> Int {
+  claim 100 <= result <= 2000
+
   if @game.rounds.is_empty() { waking_ms } else { chase.last_points(@game.rounds) * ms_per_point }
 }
 
 pub fn Session.phase(self, now: Size) -> Phase {
   claim never panics
+  claim (result == :asleep) == (@pressed_at is none)
+  claim if @pressed_at is some(pressed) {
+    off_at = pressed + @on_ms()
+    match result {
+      :asleep => false
+      :on(elapsed_ms) => now < off_at and now == pressed + elapsed_ms
+      :waiting(waited_ms) => now >= off_at and now == off_at + waited_ms and @game.rounds.size < 40
+      :ending(_) => off_at <= now < off_at + 700 and @game.rounds.size == 40
+      :open => now >= off_at + 700 and @game.rounds.size == 40
+    }
+  }
 
   on_at = @pressed_at else return :asleep
   off_for = now - on_at - @on_ms()
@@ -38,8 +56,15 @@ pub fn Session.press(edit self, now: Size) -> Bool {
   claim never panics
   claim terminates
   claim result == (old @phase(now) is :asleep | :waiting(_))
-  claim if old @phase(now) is :waiting(_) {
-    @game.rounds.size == old @game.rounds.size + 1
+  claim if result { @phase(now) == :on(0) } else { identical(self, old self) }
+
+  // A press that ends a wait adds a round, which sets that wait against the guess already sealed.
+  claim if old @phase(now) is :waiting(waited_ms) {
+    played = old @game.rounds.size
+    @game.rounds.size == played + 1
+      and @game.rounds[..played] == old @game.rounds
+      and @game.rounds[played].guess == old @game.sealed
+      and @game.rounds[played].press.wait_ms == waited_ms
   } else {
     identical(@game, old @game)
   }

@@ -38,3 +38,15 @@ test "the lid opens once the fortieth round has paid out" {
   expect session.phase(400_800) == :open
   expect not session.press(400_200) and not session.press(500_000)
 }
+
+test "all forty rounds keep the waits that were measured, despite presses in between" {
+  waits_ms = List.filled_by(40, i => Size(980 + i))
+  var session = woken(), now: Size = 0
+  for wait_ms in waits_ms {
+    expect not session.press(now + session.on_ms() - 1)
+    now += session.on_ms() + wait_ms
+    expect session.press(now)
+  }
+
+  expect session.game.rounds.map(round => round.press.wait_ms) == waits_ms
+}
