@@ -35,6 +35,18 @@ pub fn play(tab: BrowserTab, morse: Str) {
   }
 }
 
+// Plays these waits to the millisecond, and returns just as the switch goes off. It takes the page
+// at its word that each point is a hundredth of a second.
+pub fn play_exactly(tab: BrowserTab, waits_ms: [Size]) {
+  tab.set_frame_rate(2)
+  for wait_ms in waits_ms {
+    wait(Duration.from_ms(wait_ms))
+    tab.press("space")
+    (_, earned) = tab.texts(css(".outcome"))[0].cut('+')
+    wait(10ms * (earned?.to_int() else panic("an outcome ends with its points")))
+  }
+}
+
 // Mostly short-short-long, with a few slips.
 pub const sample_game = "..-..-.--..-..-.-..-..--..-..-.-..-..-.."
 

@@ -19,7 +19,8 @@ const longest_streak = 5
 
 // How far `ms` is through a move that starts at `from` and takes `duration`, from 0 to 1.
 pub fn progress(ms: Int, from: Int, duration: Int) -> F64 {
-  (F64(ms - from) / F64(duration)).clamp(0.0, 1.0)
+  if ms <= from { return 0.0 }
+  min(F64(ms - from) / F64(duration), 1.0)
 }
 
 // How far the finger has crept before a press, where 0 is hidden and 1 is poised at the switch.
@@ -33,6 +34,14 @@ pub fn creep(guess: Guess, waited_ms: Int) -> F64 {
   doubt = if guess.wait == :short { progress(waited_ms, long_wait_ms, pounce_ms) } else { 0.0 }
   boldness = F64(guess.confidence) / F64(full_confidence)
   (lurk + (1.0 - lurk) * (pounce - doubt)) * boldness
+}
+
+// Before a pounce, all that the finger shows of a guess is its confidence.
+pub proof fn creeps_alike(one: Guess, other: Guess, waited_ms: Size) {
+  require one.confidence == other.confidence
+  require waited_ms + 350 <= min(one.expected_ms, other.expected_ms)
+  require if one.wait == :short or other.wait == :short { waited_ms <= 1000 }
+  claim identical(creep(one, waited_ms), creep(other, waited_ms))
 }
 
 // How many rounds in a row have gone the same way as the last.

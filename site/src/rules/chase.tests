@@ -26,6 +26,22 @@ test "until it pounces, the finger doesn't give the guess away" {
   for waited_ms in 0..=150 { expect creep(short, waited_ms) == creep(long, waited_ms) }
 }
 
+test "the finger doesn't give away a blind guess, which is always short, by staying in" {
+  // In both games, the predictor that's followed has 6 of 10 right.
+  (blind, long) = (game_of("---.....--").sealed, game_of("--.-.-----").sealed)
+  expect blind.habit is none and long.wait == :long
+  expect creep(blind, 150) == creep(long, 150) and creep(long, 150) > 0.0
+}
+
+test "the pounce begins 350 ms before the expected press, and ends 100 ms before it" {
+  usual_ms: Size = each(350, 999, 1000, 1300, 60_000)
+  guess = played([usual_ms; 8]).sealed
+  patient = Guess { ..guess, expected_ms: 600_000 }
+  expect creep(guess, usual_ms - 350) == creep(patient, usual_ms - 350)
+  expect creep(guess, usual_ms - 349) > creep(patient, usual_ms - 349)
+  expect creep(guess, usual_ms - 101) < 1.0 and creep(guess, usual_ms - 100) == 1.0
+}
+
 test "the finger is always between its bed and the switch" (waits: List<u16>, waited_ms: u16) {
   expect 0.0 <= creep(played(waits.map(ms => Size(ms))).sealed, waited_ms) <= 1.0
 }

@@ -5,12 +5,16 @@ import ./press { Press, Wait }
 
 pub const full_confidence = 3
 
+// With fewer presses than this, there can't be a habit yet, and every guess is short.
+const presses_to_learn = 2
+
 pub data Guess {
   wait: Wait,
   predictor: Predictor,
   // This is none for a blind guess.
   habit: Habit?,
-  // This is how far the predictor's right answers outnumber its wrong ones, up to a limit.
+  // This is how far the predictor's right answers outnumber its wrong ones, up to a limit. The
+  // finger shows it, so it mustn't depend on the habit: a blind guess is always short.
   confidence: Int,
   expected_ms: Size,
 }
@@ -33,10 +37,12 @@ pub fn Guess.after(earlier: [Press]) -> Guess {
     result.wait == :short
   }
 
+  claim if result.wait == :short { result.expected_ms <= 1000 } else { result.expected_ms >= 1000 }
+
   best = leader(earlier)
   (wait, habit) = (best.predict(earlier), best.habit(earlier))
   margin = 2 * best.record(earlier) - earlier.size
-  confidence = if habit is none { 0 } else { margin.clamp(0, full_confidence) }
+  confidence = if earlier.size < presses_to_learn { 0 } else { margin.clamp(0, full_confidence) }
   Guess { wait, predictor: best, habit, confidence, expected_ms: usual_ms(wait, earlier) }
 }
 

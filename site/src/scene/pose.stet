@@ -1,6 +1,7 @@
 // Where the moving parts are at any moment. The finger is an arc that swings round a pivot inside
 // the box. Its tip's angle is in degrees, counterclockwise from three o'clock.
 import ../rules/chase
+import ../rules/game { Game, presses_of }
 import ../rules/guess { Guess }
 import ../rules/session { Phase, Session }
 
@@ -38,6 +39,25 @@ pub fn Pose.new(session: Session, phase: Phase) -> Pose {
     lever: if phase is :on(_) { min((pushed - finger) / (pushed - touching), 1.0) } else { 0.0 },
     lid: if phase == :open { lid_wide_open } else { lid_resting_on(finger) },
   }
+}
+
+// What the page says while the player waits, as in "which has 6 of 10 right".
+spec fn shown_record(game: Game) -> (Int, Int) {
+  (game.sealed.predictor.record(presses_of(game.rounds)), game.rounds.size)
+}
+
+// The moving parts don't give the sealed guess away. Two boxes that show the same record move
+// alike, whatever each has guessed, until 350 ms before either expects its press.
+pub proof fn lurks_alike(one: Session, other: Session, waited_ms: Size) {
+  require shown_record(one.game) == shown_record(other.game)
+  require waited_ms + 350 <= min(one.game.sealed.expected_ms, other.game.sealed.expected_ms)
+  claim Pose(one, :waiting(waited_ms)) returns _
+    and Pose(other, :waiting(waited_ms)) returns _
+    and identical(Pose(one, :waiting(waited_ms)), Pose(other, :waiting(waited_ms)))
+
+  prove one.game.sealed.confidence == other.game.sealed.confidence
+
+  chase.creeps_alike(one.game.sealed, other.game.sealed, waited_ms)
 }
 
 fn blend(from: F64, to: F64, share: F64) -> F64 { from + (to - from) * share }

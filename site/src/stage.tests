@@ -1,0 +1,50 @@
+import test_tabs { BrowserTab, css, role, wait }
+import ./player { open_awake, play_exactly }
+
+with test_tabs
+
+// What moves or changes while the player waits, apart from the lid, which rests on the finger.
+fn appearance(tab: BrowserTab) -> List<Text?> {
+  [
+    tab.attribute(css(".finger"), "transform"),
+    tab.attribute(css(".lever"), "transform"),
+    tab.attribute(css(".needle"), "transform"),
+    tab.attribute(css(".eyes"), "class"),
+    tab.attribute(css(".cell .seal"), "class"),
+    tab.texts(css(".stage")).first(),
+  ]
+}
+
+// Watches the first 600 ms of the wait after these. A short one is 990 ms, to put off the pounce.
+fn film(morse: Str, guessed: Str) -> List<List<Text?>> {
+  tab = open_awake()
+  play_exactly(tab, morse.bytes.map(mark => Size(if mark == '.' { 990 } else { 1500 })))
+  tab.set_frame_rate(100)
+  var frames = List<List<Text?>>()
+  for _ in 0..12 {
+    wait(50ms)
+    frames.push(appearance(tab))
+  }
+
+  expect tab.has_text(css(".following"), "which has 6 of 10 right")
+  tab.press("space")
+  expect tab.count(role(:img, "Round 11: guessed {guessed}, was short")) == 1
+  tab.close()
+  frames
+}
+
+test "until it pounces, the box looks the same whether it has guessed short or long" {
+  (short, long) = (film("---.....--", "short"), film("--.-.-----", "long"))
+  for i, frame in short { expect frame == long[i] and not frame.has(none) }
+
+  // It's creeping out, so the two don't match just by keeping still.
+  expect short[10][0] != short[11][0]
+}
+
+test "the page times a wait to the millisecond, however seldom it draws" {
+  tab = open_awake()
+  play_exactly(tab, [999, 1000, 1000, 999])
+  for i, was in ["short", "long", "long", "short"] {
+    expect tab.attribute(css(".played:nth-child({i + 2})"), "aria-label")?.ends_with(was) == true
+  }
+}
