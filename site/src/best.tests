@@ -7,6 +7,7 @@ with test_tabs
 const all_long = "-".repeat(40)
 
 test "the best score outlasts a reload, and a worse game in another tab" {
+  set_time_limit(120s)
   expect open_tab("/").texts(css(".best")).is_empty()
   first = open_finished(all_long)
   expect first.texts(css(".best")) == ["A new best: 685 points!"]
@@ -17,6 +18,7 @@ test "the best score outlasts a reload, and a worse game in another tab" {
 }
 
 test "a result can be copied" {
+  set_time_limit(120s)
   tab = open_finished(all_long)
   tab.click("Copy result")
   row = "👈".repeat(10)

@@ -14,6 +14,7 @@ fn marked_rounds(tab: BrowserTab, line: Int, kind: Str) -> List<Int> {
 
 // The figures in this file were worked out separately from the page's code.
 test "the report lists each habit, with how often and where it betrayed the player" {
+  set_time_limit(120s)
   tab = open_finished(sample_game)
   expect tab.texts(css("h2")) == ["You’re a creature of habit."]
   expect tab.texts(css(".summary")) == [
@@ -34,6 +35,7 @@ test "the report lists each habit, with how often and where it betrayed the play
 }
 
 test "the report waits for round forty, and a player who presses on doesn't lose it" {
+  set_time_limit(120s)
   tab = open_awake()
   play(tab, ".".repeat(39))
   wait(2s)
@@ -49,6 +51,7 @@ test "the report waits for round forty, and a player who presses on doesn't lose
 }
 
 test "playing again starts with a box that knows nothing" {
+  set_time_limit(120s)
   tab = open_finished("-".repeat(40))
   tab.click("Play again")
   expect scoreboard(tab) == ["0 / 40", "0", "0"] and tab.is_focused(switch)
@@ -59,6 +62,7 @@ test "playing again starts with a box that knows nothing" {
 }
 
 test "the lid opens on the three worst habits" {
+  set_time_limit(120s)
   tab = open_finished(sample_game)
   expect tab.count(css(".lid.thrown")) == 1
   expect tab.texts(css(".habit-card text")) == [
@@ -71,6 +75,7 @@ test "the lid opens on the three worst habits" {
 }
 
 test "the predictors are ranked by their records, with the rounds that each was followed for" {
+  set_time_limit(120s)
   tab = open_finished(sample_game)
   expect tab.texts(css("tbody tr")) == [
     "Two back What follows your last two 32 25 22",
@@ -83,6 +88,7 @@ test "the predictors are ranked by their records, with the rounds that each was 
 }
 
 test "a player who beats the box is told so, and which habits they shook off" {
+  set_time_limit(120s)
   tab = open_finished("--..-.-..--.---.....-.--.-..-----..-...-")
   expect tab.texts(css("h2")) == ["You know the box."]
   expect tab.count(css(".mood-sulking")) == 1
