@@ -7,8 +7,26 @@ pub type Habit =
   // After being caught, or after getting away, the player changes their wait or keeps it.
   | reaction(was_caught: Bool, changes: Bool)
 
+// Whether these presses end with the habit's cue.
+spec fn is_cued(habit: Habit, earlier: [Press]) -> Bool {
+  match habit {
+    :run(cue, _) => cue.size <= earlier.size
+      and every i in 0..cue.size { cue[i] == earlier[earlier.size - cue.size + i].wait() }
+    :reaction(was_caught, _) =>
+      earlier.size > 0 and earlier[earlier.size - 1].was_caught == was_caught
+  }
+}
+
 // The wait that would come next if the player kept this habit, or none if its cue hasn't just come.
 pub fn Habit.next_wait(self, earlier: [Press]) -> Wait? {
+  claim (result is not none) == is_cued(self, earlier)
+  claim if result is some(wait) {
+    match self {
+      :run(_, next) => wait == next
+      :reaction(_, changes) => changes == (wait != earlier[earlier.size - 1].wait())
+    }
+  }
+
   match self {
     :run(cue, next) => if last_waits(earlier, cue.size) == cue { next } else { none }
     :reaction(was_caught, changes) => {
@@ -27,6 +45,11 @@ pub fn last_waits(presses: [Press], count: Size) -> List<Wait> {
 pub data Evidence { chances: Int = 0, kept: Int = 0 }
 
 pub fn Habit.evidence(self, presses: [Press]) -> Evidence {
+  claim result.chances
+    == range_list(0, presses.size).count(i => @next_wait(presses[..i]) is not none)
+  claim result.kept
+    == range_list(0, presses.size).count(i => @next_wait(presses[..i]) == presses[i].wait())
+
   var evidence = Evidence {}
   for i, press in presses {
     expected = @next_wait(presses[..i]) else continue
@@ -38,4 +61,8 @@ pub fn Habit.evidence(self, presses: [Press]) -> Evidence {
 }
 
 // Doing something once isn't a habit, and nor is doing it half the time.
-pub fn Evidence.is_convincing(self) -> Bool { @kept >= 2 and @kept > @chances / 2 }
+pub fn Evidence.is_convincing(self) -> Bool {
+  claim result == (@kept >= 2 and @kept > @chances - @kept)
+
+  @kept >= 2 and @kept > @chances / 2
+}

@@ -12,9 +12,34 @@ pub table Predictor | memory: Size | title: Str {
   nerves            | 0            | "Nerves"
 }
 
+// The kinds of habit that each predictor is named for. All of them can fall back on a shorter run.
+spec fn looks_for(predictor: Predictor, sought: Habit) -> Bool {
+  match sought {
+    :reaction(_, _) => predictor == :nerves
+    :run(cue, _) => match predictor {
+      :favorite | :nerves => cue.size == 0
+      :one_back => cue.size <= 1
+      :two_back => cue.size <= 2
+      :three_back => cue.size <= 3
+      :four_back => cue.size <= 4
+    }
+  }
+}
+
+spec fn is_worth_a_bet(sought: Habit, earlier: [Press]) -> Bool {
+  sought.next_wait(earlier) is not none and sought.evidence(earlier).is_convincing()
+}
+
 // The habit that this predictor would bet on next, if it has found one that applies.
 pub fn Predictor.habit(self, earlier: [Press]) -> Habit? {
-  claim if result is some(found) { found.evidence(earlier).is_convincing() }
+  claim if result is some(found) { looks_for(self, found) and is_worth_a_bet(found, earlier) }
+
+  // It's never blind to a habit that it should have found.
+  claim if result is none {
+    every sought: Habit {
+      not (looks_for(self, sought) and is_worth_a_bet(sought, earlier))
+    }
+  }
 
   @suspects(earlier).first_where(suspect => suspect.evidence(earlier).is_convincing())
 }
@@ -23,6 +48,10 @@ pub fn Predictor.habit(self, earlier: [Press]) -> Habit? {
 // shorter run when a long one hasn't been repeated yet.
 fn Predictor.suspects(self, earlier: [Press]) -> List<Habit> {
   claim every suspect in result { suspect.next_wait(earlier) is not none }
+  claim every suspect in result { looks_for(self, suspect) }
+  claim every sought: Habit {
+    if looks_for(self, sought) and sought.next_wait(earlier) is not none { result.has(sought) }
+  }
 
   var suspects = List<Habit>()
   if self == :nerves and earlier.last() is some(last) {
