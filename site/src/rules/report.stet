@@ -36,6 +36,19 @@ pub fn findings(rounds: [Round]) -> List<Finding> {
   claim result.sum(finding => finding.tally.bets) == rounds.size
   claim result.sum(finding => finding.tally.hits) == total_hits(rounds)
 
+  // Each habit that was bet on has one line, and no other habit has any.
+  claim every round in rounds { result.any(finding => finding.habit == round.guess.habit) }
+  claim every finding in result { finding.tally.bets > 0 }
+  claim every i in 0..result.size {
+    every j in 0..i { result[i].habit != result[j].habit }
+  }
+
+  // The cards show the first three, so the worst come first, and the blind guesses last.
+  claim every i in 1..result.size {
+    result[i - 1].habit is not none
+      and (result[i].habit is none or result[i].tally.hits <= result[i - 1].tally.hits)
+  }
+
   var found = List<Finding>()
   for done, round in rounds {
     invariant every finding in found { is_exact(finding, rounds[..done]) }
