@@ -46,6 +46,13 @@ pub proof fn creeps_alike(one: Guess, other: Guess, waited_ms: Size) {
 
 // How many rounds in a row have gone the same way as the last.
 pub fn streak(rounds: [Round]) -> Int {
+  claim if rounds.last() is some(latest) {
+    began = rounds.size - result
+    0 <= began < rounds.size
+      and (began == 0 or rounds[began - 1].is_hit() != latest.is_hit())
+      and every round in rounds[began..] { round.is_hit() == latest.is_hit() }
+  }
+
   last = rounds.last() else return 0
   broken_at = rounds.find_last_where(round => round.is_hit() != last.is_hit()) else -1
   rounds.size - 1 - broken_at
@@ -56,6 +63,10 @@ pub fn streak(rounds: [Round]) -> Int {
 pub fn last_points(rounds: [Round]) -> Int {
   claim if rounds.last() is some(round) {
     if round.is_hit() { 10 <= result <= 30 } else { 100 <= result <= 200 }
+  }
+
+  claim if rounds.last() is some(round) and not round.is_hit() {
+    result == min(75 + 25 * streak(rounds), 200)
   }
 
   last = rounds.last() else return 0
@@ -69,8 +80,14 @@ pub fn last_points(rounds: [Round]) -> Int {
 
 pub fn total_points(rounds: [Round]) -> Int {
   claim 10 * rounds.size <= result <= 200 * rounds.size
+  claim result == range_list(0, rounds.size).sum(i => last_points(rounds[..i + 1]))
 
   var total = 0
-  for played in 1..=rounds.size { total += last_points(rounds[..played]) }
+  for played in 1..=rounds.size {
+    invariant total == range_list(0, played - 1).sum(i => last_points(rounds[..i + 1]))
+
+    total += last_points(rounds[..played])
+  }
+
   total
 }

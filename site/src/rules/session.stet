@@ -25,6 +25,7 @@ pub fn Session.new() -> Session {
 
 // How long the latest press keeps the switch on.
 pub fn Session.on_ms(self) -> Int {
+  claim never panics
   claim 100 <= result <= 2000
 
   if @game.rounds.is_empty() { waking_ms } else { chase.last_points(@game.rounds) * ms_per_point }
@@ -57,6 +58,7 @@ pub fn Session.press(edit self, now: Size) -> Bool {
   claim terminates
   claim result == (old @phase(now) is :asleep | :waiting(_))
   claim if result { @phase(now) == :on(0) } else { identical(self, old self) }
+  claim @score(now) == old @score(now)
 
   // A press that ends a wait adds a round, which sets that wait against the guess already sealed.
   claim if old @phase(now) is :waiting(waited_ms) {
@@ -82,6 +84,7 @@ pub fn Session.press(edit self, now: Size) -> Bool {
 // The points so far, which climb while the switch is on.
 pub fn Session.score(self, now: Size) -> Int {
   claim never panics
+  claim if @phase(now) is not :on(_) { result == chase.total_points(@game.rounds) }
 
   rounds = @game.rounds
   if @phase(now) is :on(elapsed_ms) and not rounds.is_empty() {
@@ -89,4 +92,11 @@ pub fn Session.score(self, now: Size) -> Int {
   }
 
   chase.total_points(rounds)
+}
+
+// A point that has been shown is never taken back. A press leaves the score as it is, and this
+// covers the time from one press to the next.
+pub proof fn score_never_falls(session: Session, now: Size, later: Size) {
+  require now <= later
+  claim session.score(now) <= session.score(later)
 }
