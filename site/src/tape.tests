@@ -1,13 +1,15 @@
 import test_tabs { BrowserTab, css, role }
-import ./player { open_awake, play }
+import ./player { open_awake, play, play_exactly, sample_game, scoreboard }
+import ./rules/game { Game, presses_of }
 
 with test_tabs
 
-// Reads a row of the first strip as Morse. The strip's first child is its labels.
+// Reads a row of the tape as Morse. Each strip's first child is its labels.
 fn marks(tab: BrowserTab, row: Int) -> Text {
   var morse = ""
-  for round in 1..=tab.count(css(".played")) {
-    is_long = tab.count(css(".played:nth-child({round + 1}) .long:nth-child({row})")) == 1
+  for index in 0..tab.count(css(".played")) {
+    cell = ".strip:nth-child({index / 20 + 1}) .played:nth-child({index % 20 + 2})"
+    is_long = tab.count(css("{cell} .long:nth-child({row})")) == 1
     morse.add(if is_long { "-" } else { "." })
   }
 
@@ -30,4 +32,36 @@ test "the next guess is there, but can't be read" {
   play(tab, "--")
   expect tab.count(role(:img, "Round 3: the guess is sealed")) == 1
   expect tab.count(css(".cell .mark")) == 4
+  expect tab.count(css("[class='cell'] > [class='seal']:only-child:empty")) == 1
+}
+
+test "the page shows each of forty rounds as the rules played it" {
+  set_time_limit(120s)
+  morse = sample_game[..39] + "-"
+  tab = open_awake()
+  var expected = Game()
+  for i, mark in morse.bytes {
+    // A wait that's timed even a millisecond out is of the other kind.
+    wait_ms: Size = if mark == '.' { 999 } else { 1000 }
+    play_exactly(tab, [wait_ms])
+    expected.play(wait_ms)
+
+    (round, number) = (expected.rounds[i], i + 1)
+    label = "Round {number}: guessed {round.guess.wait.name}, was {round.press.wait().name}"
+    expect tab.count(css(".played[aria-label='{label}']")) == 1
+    expect tab.texts(css(".stage [role='status']"))
+      == ["Round {number}: {if round.is_hit() { "caught" } else { "fooled it" }}."]
+    expect scoreboard(tab)[2] == "{expected.rounds.count(played => played.is_hit())}"
+
+    if number == 40 { break }
+    leader = expected.sealed.predictor
+    record = leader.record(presses_of(expected.rounds))
+    expect tab.texts(css(".following"))
+      == ["Following its best predictor, {leader.title}, which has {record} of {number} right."]
+  }
+
+  expect marks(tab, 1)
+    == expected.rounds.map(round => if round.guess.wait == :short { "." } else { "-" }).join("")
+  expect marks(tab, 2) == morse
+  expect tab.count(css(".following")) == 0
 }
