@@ -1,5 +1,5 @@
-import test_tabs { css, open_tab }
-import ./player { open_finished }
+import test_tabs { css, open_tab, wait }
+import ./player { open_awake, open_finished, play_exactly, scoreboard }
 
 with test_tabs
 
@@ -15,6 +15,40 @@ test "the best score outlasts a reload, and a worse game in another tab" {
   expect second.texts(css(".best")) == ["Your best is 685 points."]
   first.reload()
   expect first.texts(css(".best")) == ["Your best is 685 points."]
+}
+
+test "a game that's given up a round from the end sets no best score" {
+  set_time_limit(120s)
+  tab = open_awake()
+  play_exactly(tab, [1000; 39])
+  expect scoreboard(tab)[0] == "39 / 40"
+  tab.click("Start over")
+  expect tab.count(css(".best")) == 0 and tab.stored(:local, "best-points") is none
+}
+
+test "a new best has to beat the old one, unless that can't be read" {
+  set_time_limit(120s)
+  (saved_text, shown) = each(
+    ("684", "A new best: 685 points!"),
+    ("685", "Your best is 685 points."),
+    ("lots", "A new best: 685 points!"),
+  )
+  tab = open_awake()
+  tab.store(:local, "best-points", saved_text)
+  play_exactly(tab, [1000; 40])
+  wait(2s)
+  expect tab.texts(css(".best")) == [shown]
+  expect tab.stored(:local, "best-points") == "685"
+}
+
+test "the last round and the report aren't lost when the score can't be saved" {
+  set_time_limit(120s)
+  tab = open_awake()
+  tab.set_storage_full(true)
+  play_exactly(tab, [1000; 40])
+  wait(2s)
+  expect scoreboard(tab) == ["40 / 40", "685", "38"]
+  expect tab.texts(css(".total .hits")) == ["38 hits in 40 bets"]
 }
 
 test "a result can be copied" {

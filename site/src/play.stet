@@ -1,6 +1,5 @@
 // The state of the game on the page.
 import ./best
-import ./rules/chase
 import ./rules/session { Session }
 import ./sound
 
@@ -39,7 +38,7 @@ task animate {
 pub fn press() {
   read_clock()
   if not @session.press(@now) { return }
-  if @session.game.is_over() { best.record(chase.total_points(@rounds)) }
+  if @session.game.is_over() { best.record(@session.game) }
 
   sound.switch_on()
   round = @rounds.last() else return
