@@ -41,6 +41,16 @@ test "until it pounces, the box looks the same whether it has guessed short or l
   expect short[10][0] != short[11][0]
 }
 
+test "the finger is there waiting for a player who always takes ten seconds" {
+  tab = open_awake()
+  play_exactly(tab, [10_000; 7])
+  tab.set_frame_rate(50)
+  wait(9600ms)
+  expect tab.attribute(css(".finger"), "transform") == "rotate(41.5)"
+  wait(350ms)
+  expect tab.attribute(css(".finger"), "transform") == "rotate(-8)"
+}
+
 test "the page times a wait to the millisecond, however seldom it draws" {
   tab = open_awake()
   play_exactly(tab, [999, 1000, 1000, 999])

@@ -34,6 +34,25 @@ test "the report lists each habit, with how often and where it betrayed the play
   expect marked_rounds(tab, 1, ".won") == [16, 18, 21, 28, 31, 33, 36, 39]
 }
 
+test "the rounds that Four back guessed are listed under its habits, and not as blind guesses" {
+  set_time_limit(120s)
+  tab = open_finished("----.".repeat(8))
+  expect tab.texts(css("tbody tr"))[0] == "Four back What follows your last four 36 25 25"
+  expect tab.texts(css(".finding h4, .finding .hits")).chunks(2).map(line => line.join(" ")) == [
+    "Given the choice, you go long. 10 hits in 13 bets",
+    "After long-long-long-short, you go long. 5 hits in 5 bets",
+    "After long-long-short-long, you go long. 5 hits in 5 bets",
+    "After long-short-long-long, you go long. 5 hits in 5 bets",
+    "After short-long-long-long, you go long. 5 hits in 5 bets",
+    "After long-long-long-long, you go short. 5 hits in 5 bets",
+    "Blind guesses 0 hits in 2 bets",
+  ]
+  expect marked_rounds(tab, 6, ".won") == [20, 25, 30, 35, 40]
+  expect marked_rounds(tab, 7, ".bet") == [1, 2]
+  expect tab.count(css(".habit-card .arrow + .long")) == 2
+  expect tab.count(css(".mood-smug")) == 1
+}
+
 test "the report waits for round forty, and a player who presses on doesn't lose it" {
   set_time_limit(120s)
   tab = open_awake()

@@ -13,3 +13,7 @@ test "a player is compared with a coin from whichever side they're on" {
   expect comparison_with_a_coin(28) == "Tossing a coin would do this badly in under 1% of games."
   expect comparison_with_a_coin(20) == "That’s just what tossing a coin would average."
 }
+
+test "the verdict calls a player a coin only within two hits of an even game" {
+  for hits in 0..=40 { expect verdict(hits).contains("coin") == (18 <= hits <= 22) }
+}
