@@ -1,5 +1,5 @@
 import test_tabs { BrowserTab, css, role, wait }
-import ./player { open_awake, play_exactly }
+import ./player { is_lit, open_awake, play_exactly }
 
 with test_tabs
 
@@ -51,10 +51,24 @@ test "the finger is there waiting for a player who always takes ten seconds" {
   expect tab.attribute(css(".finger"), "transform") == "rotate(-8)"
 }
 
-test "the page times a wait to the millisecond, however seldom it draws" {
+test "the page times a wait to the millisecond" {
   tab = open_awake()
   play_exactly(tab, [999, 1000, 1000, 999])
   for i, was in ["short", "long", "long", "short"] {
     expect tab.attribute(css(".played:nth-child({i + 2})"), "aria-label")?.ends_with(was) == true
   }
+}
+
+test "a press is timed by the clock, and not by the last frame, which may be long past" {
+  set_time_limit(120s)
+  tab = open_awake()
+  play_exactly(tab, List.filled(each(0, 39), Size(500)))
+
+  // The page stops drawing once nothing is moving.
+  wait(1m)
+  tab.press("space")
+  wait(990ms)
+  expect is_lit(tab)
+  wait(20ms)
+  expect not is_lit(tab)
 }
