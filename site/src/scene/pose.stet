@@ -55,8 +55,10 @@ pub proof fn lurks_alike(one: Session, other: Session, waited_ms: Size) {
     and Pose(other, :waiting(waited_ms)) returns _
     and identical(Pose(one, :waiting(waited_ms)), Pose(other, :waiting(waited_ms)))
 
+  // The record settles the confidence, which is all that the finger shows yet.
   prove one.game.sealed.confidence == other.game.sealed.confidence
 
+  // So the two have crept equally far, and the lid only follows the finger.
   chase.creeps_alike(one.game.sealed, other.game.sealed, waited_ms)
 }
 
