@@ -15,24 +15,36 @@ The page is HTML and SVG, written in Stet. Stet's pages are experimental, and th
 - **The first press only wakes the box.** It has no wait before it to guess, so it isn't one of the forty, and earns nothing.
 - **A predictor's record** is how many earlier presses it got right, whether or not it was being followed. A tie goes to the simplest. There are six: your favorite wait, what follows your last one, two, three or four waits, and how you react to being caught or getting away.
 - **A habit** has to have been kept at least twice, and more often than not. With none to go on, the box guesses short. A habit *betrays* you when the box bets on it and is right, and the report lists those that it bet on.
-- **The finger has a tell.** It lurks in the same way whatever the guess, and pounces about a third of a second before it expects you. You can try to read that, but if you stall to watch, it learns to come later.
+- **The finger has a tell.** It lurks in the same way whatever the guess, and pounces about a third of a second before it expects you. It stays in for two rounds, and then comes further out the better its predictor's record is, even on a blind guess. You can try to read the pounce, but if you stall to watch, it learns to come later.
 - **Nothing is random, and each game starts afresh,** so the same waits always meet the same guesses.
 
 ## What's proved
 
-These hold for every game, in the rules' code, for calls that return.
+These hold for every game.
 
 - **The box commits first.** Each round is judged against the guess that was sealed before its press, and earlier rounds never change. Two games that begin with the same waits get the same next guess, whatever comes after. (`rules/game.stet`)
-- **It follows the best record.** Each guess is the prediction of a predictor whose record so far no other beats. (`rules/guess.stet`, `rules/predictor.stet`)
-- **The report's counts match the rounds.** The bets and hits for each habit, for the blind guesses and for each predictor are exactly those of the rounds played. The habits and the blind guesses add up to all the rounds and all the hits. (`rules/report.stet`)
-- **A game has at most forty rounds.** A press during a wait plays exactly one, and any other press plays none. (`rules/game.stet`, `rules/session.stet`)
-- **A round is worth 10 to 30 points if you're caught, and 100 to 200 if not.** (`rules/chase.stet`)
+- **A press is recorded as it happened.** A press during a wait adds exactly one round, which has the time since the switch went off and the guess already sealed, and leaves the earlier rounds alone. Any other press plays no round. A game has at most forty, and ends only after the fortieth. (`rules/session.stet`)
+- **It follows the best record.** Each guess is the prediction of a predictor whose record so far no other beats, and a tie goes to the simplest. The guess is put down to that predictor's habit, and is blind, and short, only if that predictor has none. (`rules/guess.stet`)
+- **The habits are real.** A predictor bets only on the kind of habit that it's named for, or on a shorter run. The habit's cue has just come, and it has been kept at least twice and more often than not. If there's any such habit, the predictor finds one. The "11 times out of 13" figures are exact. (`rules/predictor.stet`, `rules/habit.stet`)
+- **The report's counts match the rounds.** The bets and hits for each habit, for the blind guesses and for each predictor are exactly those of the rounds played. The habits and the blind guesses add up to all the rounds and all the hits. Just the habits that were bet on are listed, once each, with the most hits first and the blind guesses last. (`rules/report.stet`)
+- **The finger doesn't give the guess away before it pounces.** In two games that show the same record, such as 6 of 10 right, the finger, the lid and the lever move identically until 350 ms before either box expects its press. For a player who's expected sooner than that, the pounce begins at once. (`scene/pose.stet`)
+- **A round is worth 10 to 30 points if you're caught.** If not, it's 100, and 25 more for each further escape in a row, up to 200. The score never falls, and whenever the switch is off, it's the sum of the rounds. (`rules/chase.stet`, `rules/session.stet`)
+- **Only a finished game is put forward for the best score.** (`best.stet`)
+- **Pressing, scoring and tallying the bets never panic.** In particular, the panics that are written in `Predictor.predict` and `leader` can't be reached, so the proofs don't stop at them.
+
+### Where the proofs stop
+
+- They're about the values that the page is given, and none says what it draws. Nor does one say that `play.stet` passes in the right time, or each press once.
+- A claim is about calls that return. The views, the wording, the sound, the storage and the pose outside a wait aren't proved free of panics, and any index or sum there that isn't proved safe is checked at run time.
+- They take it that memory doesn't run out, and that some unproved code in Stet's library works. The one about the best score also rests on Stet's experimental model of a page.
 
 ## What's only tested
 
-- That the predictors find the habits that they're named for, how ties are broken, and the "You did that 11 times out of 13" figures.
-- Timing the waits, adding up the score, the finger's movement, and the comparison with a coin.
-- All that the page shows. Page tests play whole games, and read back the scoreboard, the tape, the cards and the report. They also try held keys, hammering, touch, a hidden tab, starting over and a phone's screen.
+- Which habit a predictor prefers when it has several, how bold the finger is, and when it expects the press. Whole games are compared with a plain model of the box, in `rules/model.tests`.
+- That the finger does creep and pounce, just what a catch earns between 10 and 30, how long the switch stays on, and the comparison with a coin.
+- That the face, the remarks and the tape don't give the sealed guess away.
+- Reading the clock, and keeping the best score.
+- All that the page shows. Page tests play whole games, and read back the scoreboard, the tape, the cards and the report. They also try held keys, hammering, touch, a hidden tab, starting over, full storage and a phone's screen.
 
 The sounds run in a test without an error, but nobody has listened to them. The page hasn't been tried with a real screen reader.
 
