@@ -51,6 +51,15 @@ test "the finger is there waiting for a player who always takes ten seconds" {
   expect tab.attribute(css(".finger"), "transform") == "rotate(-8)"
 }
 
+test "the finger is there waiting for a player who always takes a sixth of a second" {
+  tab = open_awake()
+  play_exactly(tab, [170; 7])
+  wait(170ms)
+  expect tab.attribute(css(".finger"), "transform") == "rotate(-8)"
+  tab.press("space")
+  expect tab.texts(css(".outcome")) == ["Caught! +10"]
+}
+
 test "the page times a wait to the millisecond" {
   tab = open_awake()
   play_exactly(tab, [999, 1000, 1000, 999])
