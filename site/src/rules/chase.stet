@@ -23,11 +23,22 @@ pub fn progress(ms: Int, from: Int, duration: Int) -> F64 {
   min(F64(ms - from) / F64(duration), 1.0)
 }
 
+// Whether a press after this wait would be of the kind that was guessed, and at most a tenth of a
+// second sooner than the box expects it.
+pub spec fn is_foreseen(guess: Guess, waited_ms: Int) -> Bool {
+  waited_ms >= max(0, guess.expected_ms - 100) and (guess.wait == :short) == (waited_ms < 1000)
+}
+
 // How far the finger has crept before a press, where 0 is hidden and 1 is poised at the switch.
 //
 // It lurks in the same way whatever the guess, and only pounces just before the expected press.
 // Otherwise it would give the guess away. A player who stalls to watch it is soon expected later.
 pub fn creep(guess: Guess, waited_ms: Int) -> F64 {
+  // However quick or slow the player is, it has come as far as it dares by the time they're due.
+  claim if 0 <= guess.confidence <= 3 and is_foreseen(guess, waited_ms) {
+    (result - F64(guess.confidence) / 3.0).abs() <= 1e-9
+  }
+
   lurk = progress(waited_ms, 0, lurk_ms) * lurking_reach
   pounces_at = max(0, guess.expected_ms - arrives_early_ms - pounce_ms)
   pounce = progress(waited_ms, pounces_at, pounce_ms)
@@ -63,6 +74,10 @@ pub fn streak(rounds: [Round]) -> Int {
 pub fn last_points(rounds: [Round]) -> Int {
   claim if rounds.last() is some(round) {
     if round.is_hit() { 10 <= result <= 30 } else { 100 <= result <= 200 }
+  }
+
+  claim if rounds.last() is some(round) and round.guess.confidence == 3 {
+    if is_foreseen(round.guess, round.press.wait_ms) { result == 10 }
   }
 
   claim if rounds.last() is some(round) and not round.is_hit() {

@@ -27,6 +27,11 @@ const lid_wide_open = 97.0
 pub data Pose { finger: F64, lever: F64, lid: F64 }
 
 pub fn Pose.new(session: Session, phase: Phase) -> Pose {
+  // A box that's sure of the player has its finger at the switch before they press.
+  claim if phase is :waiting(waited_ms) and session.game.sealed.confidence == 3 {
+    if chase.is_foreseen(session.game.sealed, waited_ms) { result.finger >= poised - 0.001 }
+  }
+
   finger = match phase {
     :asleep | :open => hidden
     :on(elapsed_ms) => attacking(session, elapsed_ms)
