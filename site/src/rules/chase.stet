@@ -20,7 +20,8 @@ const longest_streak = 5
 // How far `ms` is through a move that starts at `from` and takes `duration`, from 0 to 1.
 pub fn progress(ms: Int, from: Int, duration: Int) -> F64 {
   if ms <= from { return 0.0 }
-  min(F64(ms - from) / F64(duration), 1.0)
+  if ms >= from + duration { return 1.0 }
+  F64(ms - from) / F64(duration)
 }
 
 // Whether a press after this wait would be of the kind that was guessed, and at most a tenth of a
@@ -40,7 +41,9 @@ pub fn creep(guess: Guess, waited_ms: Int) -> F64 {
   }
 
   lurk = progress(waited_ms, 0, lurk_ms) * lurking_reach
-  pounces_at = max(0, guess.expected_ms - arrives_early_ms - pounce_ms)
+
+  // For a quick player this is before the wait begins, so the finger hardly leaves the switch.
+  pounces_at = guess.expected_ms - arrives_early_ms - pounce_ms
   pounce = progress(waited_ms, pounces_at, pounce_ms)
   doubt = if guess.wait == :short { progress(waited_ms, long_wait_ms, pounce_ms) } else { 0.0 }
   boldness = F64(guess.confidence) / F64(full_confidence)

@@ -37,6 +37,9 @@ pub fn Guess.after(earlier: [Press]) -> Guess {
     result.wait == :short
   }
 
+  // Three more right than wrong brings the finger all the way out.
+  claim if 2 * result.predictor.record(earlier) >= earlier.size + 3 { result.confidence == 3 }
+
   claim if result.wait == :short { result.expected_ms <= 1000 } else { result.expected_ms >= 1000 }
 
   best = leader(earlier)
