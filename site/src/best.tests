@@ -17,6 +17,15 @@ test "the best score outlasts a reload, and a worse game in another tab" {
   expect first.texts(css(".best")) == ["Your best is 685 points."]
 }
 
+test "a report doesn't take the credit for a better game in another tab" {
+  set_time_limit(120s)
+  first = open_finished(".".repeat(40))
+  expect first.texts(css(".best")) == ["A new best: 447 points!"]
+  second = open_finished(all_long)
+  expect second.texts(css(".best")) == ["A new best: 685 points!"]
+  expect first.texts(css(".best")) == ["Your best is 685 points."]
+}
+
 test "a game that's given up a round from the end sets no best score" {
   set_time_limit(120s)
   tab = open_awake()
