@@ -1,3 +1,4 @@
+import random
 import test_tabs { css, open_tab, wait }
 import ./player { open_awake, open_finished, play_exactly, scoreboard }
 
@@ -24,6 +25,23 @@ test "a report doesn't take the credit for a better game in another tab" {
   second = open_finished(all_long)
   expect second.texts(css(".best")) == ["A new best: 685 points!"]
   expect first.texts(css(".best")) == ["Your best is 685 points."]
+}
+
+test "an open report stays true, whatever else saves or erases the best score" {
+  set_time_limit(120s)
+  tab = open_finished(all_long)
+  var dice = random.new(1)
+  for _ in 0..60 {
+    if dice.below(4) == 0 {
+      tab.store(:local, "best-points", none)
+      expect tab.count(css(".best")) == 0
+    } else {
+      other = 683 + dice.below(5)
+      tab.store(:local, "best-points", "{other}")
+      expect tab.texts(css(".best"))
+        == [if other == 685 { "A new best: 685 points!" } else { "Your best is {other} points." }]
+    }
+  }
 }
 
 test "a game that's given up a round from the end sets no best score" {

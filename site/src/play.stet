@@ -15,6 +15,9 @@ pub live score = @session.score(@now)
 pub live is_on = @phase is :on(_)
 pub live is_open = @phase == :open
 
+// A report that announces a new best is announcing its own score.
+tested claim if @is_open and best.is_new { best.points == @score }
+
 live is_moving = match @phase {
   :asleep | :open => false
   :on(_) | :ending(_) => true
