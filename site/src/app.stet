@@ -25,7 +25,7 @@ view Page() {
       <div class="desk">
         if play.phase == :asleep {
           <Instructions/>
-          if best.points > 0 { <BestScore is_new={false}/> }
+          <BestScore is_new={false}/>
         } else {
           <Tape game={play.session.game}/>
           if 0 < play.rounds.size < round_count { <Following/> }
@@ -82,6 +82,7 @@ view Following() {
 }
 
 view BestScore(is_new: Bool) {
+  if best.points == 0 { return }
   points = best.points.with_commas()
 
   <p class="best">

@@ -7,16 +7,21 @@ live saved = storage.slot("best-points", Size(0))
 
 pub live points = @saved.value
 
-// Whether the latest game beat all those before it.
-pub var is_new = false
+// The latest game's score, if that beat all those before it.
+var set_here: Int? = none
+
+// Another tab can change the best score at any time.
+pub live is_new = @set_here == @points
 
 pub fn record(finished: Game) {
   proved require finished.rounds.size == 40
 
   score = chase.total_points(finished.rounds)
-  @is_new = @saved.change(it => {
+  was_better = @saved.change(it => {
     is_better = score > it
     if is_better { it = score }
     is_better
   })
+
+  @set_here = if was_better { score } else { none }
 }
