@@ -83,6 +83,7 @@ view Following() {
 
 view BestScore(is_new: Bool) {
   if best.points == 0 { return }
+
   points = best.points.with_commas()
 
   <p class="best">

@@ -52,6 +52,12 @@ test "holding a key is one press" {
   expect scoreboard(tab) == ["1 / 40", "30", "1"]
 }
 
+test "Space flips the switch while Shift is down" {
+  tab = open_awake()
+  tab.press("shift+space")
+  expect scoreboard(tab)[0] == "1 / 40"
+}
+
 test "holding the mouse's button is one press, and the other button is none" {
   tab = open_awake()
   tab.hover(switch)
