@@ -1,5 +1,5 @@
 import test_tabs { BrowserTab, css, role, wait }
-import ./player { is_lit, open_awake, play_exactly }
+import ./player { is_lit, open_awake, play_exactly, scoreboard }
 
 with test_tabs
 
@@ -80,4 +80,18 @@ test "a press is timed by the clock, and not by the last frame, which may be lon
   expect is_lit(tab)
   wait(20ms)
   expect not is_lit(tab)
+}
+
+test "a key plays one round as it goes down, whatever other key is held" {
+  (key, is_switch_focused) = each(("space", true), ("enter", true), ("space", false))
+  tab = open_awake()
+  if not is_switch_focused { tab.click(css("h1")) }
+  tab.key_down(each("shift", "ctrl", "alt", "meta", "a"))
+  tab.key_down(key)
+  expect scoreboard(tab)[0] == "1 / 40"
+  wait(500ms)
+  tab.key_repeat(key)
+  wait(500ms)
+  tab.key_up(key)
+  expect scoreboard(tab)[0] == "1 / 40"
 }
