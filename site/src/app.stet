@@ -13,7 +13,7 @@ view Page() {
   <main
     class="room dark"
     class.open={play.is_open}
-    on.keydown.space={if event.target_is_self { stage.press_key(event) }}
+    on.keydown={if event.key == " " and event.target_is_self { stage.press_key(event) }}
   >
     <header>
       <h1>"The Box That Knows You"</h1>

@@ -32,8 +32,7 @@ pub view Stage() {
       aria-disabled={play.session.game.is_over()}
       autofocus
       on.pointerdown={press_pointer(event)}
-      on.keydown.space={press_key(event)}
-      on.keydown.enter={press_key(event)}
+      on.keydown={if event.key is " " | "Enter" { press_key(event) }}
       on.keyup={if event.key == " " { event.prevent_default() }}
       on.click={click(event)}
     >
