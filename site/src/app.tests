@@ -137,6 +137,14 @@ test "a screen reader can press the switch, and is told how the round went" {
   expect tab.has_text(role(:status), "Round 1: fooled it.")
 }
 
+test "a screen reader's press counts after the mouse has slid off the switch" {
+  tab = open_awake()
+  tab.drag(switch, css("h1"))
+  wait(1500ms)
+  tab.fire_event(switch, "click")
+  expect scoreboard(tab)[0] == "2 / 40"
+}
+
 test "the page fits a small phone from start to finish" {
   set_time_limit(120s)
   tab = open_muted()
