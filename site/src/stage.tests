@@ -1,5 +1,5 @@
 import test_tabs { BrowserTab, css, role, wait }
-import ./player { is_lit, open_awake, play_exactly, scoreboard }
+import ./player { is_lit, open_awake, play_exactly, scoreboard, switch }
 
 with test_tabs
 
@@ -94,4 +94,39 @@ test "a key plays one round as it goes down, whatever other key is held" {
   wait(500ms)
   tab.key_up(key)
   expect scoreboard(tab)[0] == "1 / 40"
+}
+
+type Gesture = key | screen_reader | slow_click | slide_off | slide_back | slow_tap | broken_touch
+
+// Anything that's held outlasts the light, so that its release would count if it were a press.
+fn perform(tab: BrowserTab, gesture: Gesture) {
+  match gesture {
+    :key => tab.press("space")
+    :screen_reader => tab.fire_event(switch, "click")
+    :slow_click | :slide_off | :slide_back => {
+      tab.hover(switch)
+      tab.pointer_down()
+      if gesture != :slow_click { tab.hover(css("h1")) }
+      wait(2s)
+      if gesture == :slide_back { tab.hover(switch) }
+      tab.pointer_up()
+    }
+    :slow_tap | :broken_touch => {
+      tab.finger_down(switch, 200, 200)
+      wait(2s)
+      if gesture == :slow_tap { tab.finger_up() } else { tab.cancel_touch() }
+    }
+  }
+}
+
+test "each way of pressing plays one round, whichever came before it" {
+  set_time_limit(120s)
+  first = each(Gesture.all)
+  tab = open_awake()
+  tab.set_frame_rate(1)
+  for i, gesture in Gesture.all.flat_map(second => [first, second]) {
+    perform(tab, gesture)
+    wait(2s)
+    expect (gesture, scoreboard(tab)[0]) == (gesture, "{i + 1} / 40")
+  }
 }
