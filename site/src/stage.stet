@@ -3,6 +3,9 @@ import ./play
 import ./scene/scene { Scene }
 import ./temper
 
+// A touch screen may hold a click back, to see whether it's a double tap.
+const longest_click_delay_ms = 500.0
+
 // This is a game of timing, so a press counts on the way down, and holding a key doesn't repeat it.
 pub fn press_key(event: KeyEvent) {
   event.prevent_default()
@@ -10,18 +13,12 @@ pub fn press_key(event: KeyEvent) {
 }
 
 pub view Stage() {
-  var has_pointer_pressed = false
-
-  fn press_pointer(event: PointerEvent) {
-    if event.button != 0 { return }
-    @has_pointer_pressed = true
-    play.press()
-  }
+  var released_at: F64? = none
 
   // A pointer's click has already counted, but a screen reader may send a click and nothing else.
   fn click(event: PointerEvent) {
-    if event.click_count == 0 or not @has_pointer_pressed { play.press() }
-    @has_pointer_pressed = false
+    follows_release = @released_at is some(at) and event.time_stamp - at < longest_click_delay_ms
+    if event.click_count == 0 or not follows_release { play.press() }
   }
 
   <div class="stage" class.open={play.is_open}>
@@ -31,7 +28,8 @@ pub view Stage() {
       aria-label="Flip the switch on"
       aria-disabled={play.session.game.is_over()}
       autofocus
-      on.pointerdown={press_pointer(event)}
+      on.pointerdown={if event.button == 0 { play.press() }}
+      on.pointerup={@released_at = event.time_stamp}
       on.keydown={if event.key is " " | "Enter" { press_key(event) }}
       on.keyup={if event.key == " " { event.prevent_default() }}
       on.click={click(event)}
