@@ -1,0 +1,99 @@
+"""Serves the built site, and drives it in Chromium through the DevTools protocol."""
+import functools
+import http.server
+import json
+import os
+import shutil
+import subprocess
+import tempfile
+import threading
+import time
+import unittest
+
+
+class QuietHandler(http.server.SimpleHTTPRequestHandler):
+    def log_message(self, *_):
+        pass
+
+
+def find_chromium():
+    names = [os.getenv("CHROME"), os.getenv("CHROME_PATH"), "chromium", "google-chrome"]
+    for name in filter(None, names):
+        if shutil.which(name):
+            return name
+    raise FileNotFoundError("Put Chromium on PATH, or set CHROME_PATH.")
+
+
+class PageTest(unittest.TestCase):
+    def setUp(self):
+        handler = functools.partial(QuietHandler, directory=os.environ["SITE"])
+        server = self.enterContext(http.server.ThreadingHTTPServer(("127.0.0.1", 0), handler))
+        threading.Thread(target=server.serve_forever, daemon=True).start()
+        self.addCleanup(server.shutdown)
+        self.address = f"http://127.0.0.1:{server.server_port}/"
+
+        profile = self.enterContext(tempfile.TemporaryDirectory(ignore_cleanup_errors=True))
+        flags = ["--headless", "--remote-debugging-pipe", "--disable-background-networking"]
+        flags += ["--window-size=1280,1000", f"--user-data-dir={profile}"]
+        if os.geteuid() == 0:
+            flags.append("--no-sandbox")  # Chromium has none for root.
+
+        # Chromium reads commands from descriptor 3, answers on 4, and exits when they're closed.
+        self.browser = self.enterContext(subprocess.Popen(
+            ["sh", "-c", 'exec "$@" 3<&0 4>&1 >/dev/null 2>&1', "sh", find_chromium(), *flags],
+            stdin=subprocess.PIPE,
+            stdout=subprocess.PIPE,
+        ))
+        self.session, self.unread = {}, b""
+        target = self.call("Target.createTarget", url="about:blank")
+        self.session = self.call("Target.attachToTarget", flatten=True, **target)
+        self.call("Page.enable")
+        self.call("Emulation.setFocusEmulationEnabled", enabled=True)
+
+    def call(self, method, **params):
+        command = {"id": 1, "method": method, "params": params, **self.session}
+        self.browser.stdin.write(json.dumps(command).encode() + b"\0")
+        self.browser.stdin.flush()
+        while True:
+            while b"\0" not in self.unread:
+                self.unread += self.browser.stdout.read1() or self.fail("Chromium has exited.")
+            text, self.unread = self.unread.split(b"\0", 1)
+            message = json.loads(text)
+            if "id" in message:
+                self.assertNotIn("error", message)
+                return message["result"]
+
+    def evaluate(self, script):
+        reply = self.call("Runtime.evaluate", expression=script, returnByValue=True)
+        self.assertNotIn("exceptionDetails", reply)
+        return reply["result"].get("value")
+
+    def read(self, selector, name="textContent"):
+        return self.evaluate(f"[...document.querySelectorAll({selector!r})].map(e => e.{name})")
+
+    def wait_for(self, selector):
+        deadline = time.monotonic() + 30
+        while not self.read(selector):
+            self.assertLess(time.monotonic(), deadline, f"Nothing matches {selector}")
+            time.sleep(0.02)
+
+    def open(self, first_script=""):
+        added = self.call("Page.addScriptToEvaluateOnNewDocument", source=first_script)
+        self.call("Page.navigate", url=self.address)
+        self.wait_for("#switch:focus .mood-asleep")
+        self.call("Page.removeScriptToEvaluateOnNewDocument", **added)
+
+    def press_space(self):
+        for kind in ["keyDown", "keyUp"]:
+            self.call("Input.dispatchKeyEvent", type=kind, key=" ", code="Space")
+
+    def play(self, waits):
+        """Wakes the box, and plays a round after each of these waits, in seconds."""
+        self.press_space()
+        self.wait_for(".tape")
+        for number, wait in enumerate(waits, 1):
+            self.wait_for(".bulb:not(.lit)")
+            time.sleep(wait)
+            self.press_space()
+            self.wait_for(f".played[aria-label^='Round {number}:']")
+        self.wait_for(".bulb:not(.lit)")
