@@ -1,4 +1,5 @@
-// The box's noises, which are synthesized as they're needed.
+// The box's noises, which are synthesized as they're needed. If the browser can't make them, the
+// game goes on in silence.
 import browser
 import storage
 
@@ -50,7 +51,10 @@ fn note(
   loudness: F64 = 0.1,
 ) {
   if @is_muted { return }
-  if @audio is none and window.supports("AudioContext") { @audio = AudioContext() }
+  if @audio is none and window.supports("AudioContext") {
+    @audio = AudioContext() catch _ { return }
+  }
+
   context = @audio else return
   if context.state == :suspended { resume(context) }
 
@@ -72,5 +76,5 @@ fn note(
 action resume(context: AudioContext) {
   overlap if running
 
-  await context.resume()
+  await context.resume() catch _ {}
 }
