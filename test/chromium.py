@@ -83,9 +83,9 @@ class PageTest(unittest.TestCase):
         self.wait_for("#switch:focus .mood-asleep")
         self.call("Page.removeScriptToEvaluateOnNewDocument", **added)
 
-    def press_space(self):
+    def press_space(self, **params):
         for kind in ["keyDown", "keyUp"]:
-            self.call("Input.dispatchKeyEvent", type=kind, key=" ", code="Space")
+            self.call("Input.dispatchKeyEvent", type=kind, key=" ", code="Space", **params)
 
     def play(self, waits):
         """Wakes the box, and plays a round after each of these waits, in seconds."""
