@@ -24,23 +24,28 @@ live is_moving = match @phase {
   :waiting(waited_ms) => waited_ms < max(stillness_ms, @session.game.sealed.expected_ms)
 }
 
-fn read_clock() { @now = Clock.monotonic_micros() / 1000 }
+// Frames and events are stamped by the same clock, but they needn't arrive in that order.
+fn whole_ms(time_stamp: F64) -> Size {
+  time_stamp.round().to_int() else panic("a time stamp is finite")
+}
 
 task animate {
   run while @is_moving
 
   loop {
-    _ = await Window.next_frame()
+    frame_at = whole_ms(await Window.next_frame())
     (was_on, was_open) = (@is_on, @is_open)
-    read_clock()
+    @now = max(@now, frame_at)
     if was_on and not @is_on { sound.switch_off() }
     if @is_open and not was_open { sound.lid_opens() }
   }
 }
 
-pub fn press() {
-  read_clock()
-  if not @session.press(@now) { return }
+// It takes the event's own time, since a busy page may not hear of a press until well after that.
+pub fn press(time_stamp: F64) {
+  pressed_at = whole_ms(time_stamp)
+  if not @session.press(pressed_at) { return }
+  @now = max(@now, pressed_at)
   if @session.game.is_over() { best.record(@session.game) }
 
   sound.switch_on()

@@ -9,7 +9,7 @@ const longest_click_delay_ms = 500.0
 // This is a game of timing, so a press counts on the way down, and holding a key doesn't repeat it.
 pub fn press_key(event: KeyEvent) {
   event.prevent_default()
-  if not event.repeat { play.press() }
+  if not event.repeat { play.press(event.time_stamp) }
 }
 
 pub view Stage() {
@@ -18,7 +18,7 @@ pub view Stage() {
   // A pointer's click has already counted, but a screen reader may send a click and nothing else.
   fn click(event: PointerEvent) {
     follows_release = @released_at is some(at) and event.time_stamp - at < longest_click_delay_ms
-    if event.click_count == 0 or not follows_release { play.press() }
+    if event.click_count == 0 or not follows_release { play.press(event.time_stamp) }
   }
 
   <div class="stage" class.open={play.is_open}>
@@ -28,7 +28,7 @@ pub view Stage() {
       aria-label="Flip the switch on"
       aria-disabled={play.session.game.is_over()}
       autofocus
-      on.pointerdown={if event.button == 0 { play.press() }}
+      on.pointerdown={if event.button == 0 { play.press(event.time_stamp) }}
       on.pointerup={@released_at = event.time_stamp}
       on.keydown={if event.key is " " | "Enter" { press_key(event) }}
       on.keyup={if event.key == " " { event.prevent_default() }}
