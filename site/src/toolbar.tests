@@ -22,6 +22,14 @@ test "Space on another button presses that, and not the switch" {
   expect scoreboard(tab)[0] == "0 / 40"
 }
 
+test "a player who thinks better of starting over doesn't lose the game to the next Space" {
+  tab = open_awake()
+  play(tab, "..")
+  tab.drag("Start over", css("h1"))
+  tab.press("space")
+  expect scoreboard(tab)[0] == "3 / 40"
+}
+
 test "starting over while the switch is on leaves nothing of the game" {
   tab = open_awake()
   play(tab, "..")
