@@ -30,6 +30,19 @@ test "a player who thinks better of starting over doesn't lose the game to the n
   expect scoreboard(tab)[0] == "3 / 40"
 }
 
+test "wherever the mouse goes down in mid-game, Space still flips the switch" {
+  set_time_limit(120s)
+  is_right_click = each(false, true)
+  tab = open_awake()
+  buttons = List.filled_by(tab.count(css("header button")), i => "button:nth-of-type({i + 1})")
+  places = buttons.map(button => "header {button}") + ["h1", ".scoreboard", ".tape"]
+  for i, place in places {
+    if is_right_click { tab.right_click(css(place)) } else { tab.drag(css(place), css(".legend")) }
+    play(tab, ".")
+    expect (place, scoreboard(tab)[0]) == (place, "{i + 1} / 40")
+  }
+}
+
 test "starting over while the switch is on leaves nothing of the game" {
   tab = open_awake()
   play(tab, "..")
