@@ -30,5 +30,19 @@ class Contrast(PageTest):
         self.play([1.1])
         self.assertTrue(self.can_be_seen("document.querySelector('.played .mark')"))
 
+    def test_everything_that_is_drawn_by_styles_alone_can_be_seen(self):
+        symbols = ".game span:empty"
+        for scheme in ["light", "dark"]:
+            self.set_theme(scheme)
+            self.open()
+            self.play([1.1] * 3)
+            names = self.read(symbols, "className")
+            self.assertGreater(len(names), 6)
+            unseen = [
+                name for i, name in enumerate(names)
+                if not self.can_be_seen(f"document.querySelectorAll({symbols!r})[{i}]")
+            ]
+            self.assertEqual(unseen, [])
+
 
 unittest.main()
