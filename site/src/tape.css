@@ -23,6 +23,10 @@
 /* The stripe tells a hit from a miss without relying on its color. */
 .hit, .swatch { background: #f7c3b0; box-shadow: inset 0 -3px var(--caught) }
 
+@media (forced-colors: active) {
+  .hit, .swatch { padding-bottom: 0; border-bottom: 3px solid }
+}
+
 .seal, .swatch { width: 0.8rem; height: 0.8rem }
 .seal { border: 3px double #7c4f0c; border-radius: 50%; background: #e6a92f }
 
