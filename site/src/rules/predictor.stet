@@ -68,6 +68,11 @@ fn Predictor.suspects(self, earlier: [Press]) -> List<Habit> {
 // With no habit to go on, a predictor counts on the player's impatience.
 pub fn Predictor.predict(self, earlier: [Press]) -> Wait {
   claim never panics
+  claim if @habit(earlier) is some(bet) {
+    bet.next_wait(earlier) == result
+  } else {
+    result == :short
+  }
 
   found = @habit(earlier) else return :short
   found.next_wait(earlier) else panic("a suspect's cue has always just come")

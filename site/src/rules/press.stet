@@ -12,7 +12,11 @@ pub fn Wait.opposite(self) -> Wait {
 // is the box's own doing, and says nothing about the player.
 pub data Press { wait_ms: Size, was_caught: Bool }
 
-pub fn Press.wait(self) -> Wait { classify(@wait_ms) }
+pub fn Press.wait(self) -> Wait {
+  claim (result == :short) == (@wait_ms < 1000)
+
+  classify(@wait_ms)
+}
 
 pub fn classify(wait_ms: Size) -> Wait {
   claim (result == :short) == (wait_ms < 1000)

@@ -27,6 +27,7 @@ pub fn Session.new() -> Session {
 pub fn Session.on_ms(self) -> Int {
   claim never panics
   claim 100 <= result <= 2000
+  claim if not @game.rounds.is_empty() { result == 10 * chase.last_points(@game.rounds) }
 
   if @game.rounds.is_empty() { waking_ms } else { chase.last_points(@game.rounds) * ms_per_point }
 }
@@ -85,6 +86,9 @@ pub fn Session.press(edit self, now: Size) -> Bool {
 pub fn Session.score(self, now: Size) -> Int {
   claim never panics
   claim if @phase(now) is not :on(_) { result == chase.total_points(@game.rounds) }
+  claim if @phase(now) is :on(elapsed_ms) and not @game.rounds.is_empty() {
+    result == chase.total_points(@game.rounds[..@game.rounds.size - 1]) + elapsed_ms / 10
+  }
 
   rounds = @game.rounds
   if @phase(now) is :on(elapsed_ms) and not rounds.is_empty() {
