@@ -7,7 +7,15 @@ The page is HTML and SVG, written in Stet. Stet's pages are experimental, and th
     stet run --watch    # serves it, and needs Node 22.15 or later
     stet prove          # proves the claims
     stet test           # runs the tests, a few of which need Chromium
+    stet test --scripts # also runs test/, which needs Python 3.11 or later
     stet release        # writes the site to site/dist
+
+## Questions for the owner
+
+- **Should a gap be timed from press to press?** It's timed from when the switch goes off, so someone who presses every 1.5 s exactly is read as mixing short and long, and fools the box in 12 rounds of 40. Timed from the press, they'd be an open book, but nobody could go short after an escape, which keeps the switch on for a second or more.
+- **Should the finger's pounce be readable?** A simulated player who looks at 600 ms and reacts in 250 ms is never caught while the finger is out, and averages about 3,500 points to a coin's 2,900. A later pounce would stop that, but leave less time to see the finger waiting.
+- **When has a habit been shaken off?** The report says so if it was kept no more than half the time over the whole game. So 2 short waits, 20 long and 18 short "shook off" going short. It could go by the last few rounds, or just give the figures.
+- **Should a game be harder to lose?** Start over doesn't ask first, and a reload drops the game or its report. Only the best score is kept.
 
 ## Where the brief was open
 
@@ -15,7 +23,7 @@ The page is HTML and SVG, written in Stet. Stet's pages are experimental, and th
 - **The first press only wakes the box.** It has no wait before it to guess, so it isn't one of the forty, and earns nothing.
 - **A predictor's record** is how many earlier presses it got right, whether or not it was being followed. A tie goes to the simplest. There are six: your favorite wait, what follows your last one, two, three or four waits, and how you react to being caught or getting away.
 - **A habit** has to have been kept at least twice, and more often than not. With none to go on, the box guesses short. A habit *betrays* you when the box bets on it and is right, and the report lists those that it bet on.
-- **The finger has a tell.** It lurks in the same way whatever the guess, and pounces about a third of a second before it expects you. It stays in for two rounds, and then comes further out the better its predictor's record is, even on a blind guess. You can try to read the pounce, but if you stall to watch, it learns to come later.
+- **The finger has a tell.** It lurks in the same way whatever the guess, and pounces about a third of a second before it expects you. It stays in for two rounds, and then comes further out the better its predictor's record is, even on a blind guess. If you stall to read the pounce, it learns to come later, but still gives you that third of a second.
 - **Nothing is random, and each game starts afresh,** so the same waits always meet the same guesses.
 
 ## What's proved
@@ -44,14 +52,16 @@ These hold for every game.
 - Which habit a predictor prefers when it has several, how bold the finger is, and when it expects the press. Whole games are compared with a plain model of the box, in `rules/model.tests`.
 - The finger's path to the switch, what a catch earns while it's on its way, how long the box takes to wake, and the comparison with a coin.
 - That the face, the remarks and the tape don't give the sealed guess away.
-- Reading the clock, and keeping the best score.
-- All that the page shows. Page tests play whole games, and read back the scoreboard, the tape, the cards and the report. They also try held keys, hammering, touch, a hidden tab, starting over, full storage and a phone's screen.
+- That each key, click or tap counts once, at the time when it was made, even on a busy page.
+- Keeping the best score, and that a report calls only its own score a new best. Page tests check that after every event.
+- That the game goes on if the sound can't start.
+- All that the page shows. Page tests play whole games, and read back the scoreboard, the tape, the cards and the report. They also try held keys, hammering, touch, a hidden tab, starting over, full storage, a phone's screen and a high-contrast theme.
 
 The sounds run in a test without an error, but nobody has listened to them. The page hasn't been tried with a real screen reader.
 
 ## The code
 
-It's all in site/src.
+It's all in site/src. The scripts in test/ drive the built site in Chromium, for what a page test can't set up.
 
 | | |
 |-|-|
