@@ -39,12 +39,12 @@ These hold for every game.
 - **The finger doesn't give the guess away before it pounces.** In two games that show the same record, such as 6 of 10 right, the finger, the lid and the lever move identically until 350 ms before either box expects its press. That says nothing of a player who's expected sooner, for whom the pounce is under way as the wait begins. (`scene/pose.stet`)
 - **A round is worth 10 to 30 points if you're caught.** If not, it's 100, and 25 more for each further escape in a row, up to 200. The switch stays on for a hundredth of a second a point, and the score climbs at that rate. It never falls, and whenever the switch is off, it's the sum of the rounds. (`rules/chase.stet`, `rules/session.stet`)
 - **Only a finished game is put forward for the best score.** (`best.stet`)
-- **Pressing, scoring and tallying the bets never panic.** In particular, the panics that are written in `Predictor.predict` and `leader` can't be reached, so the proofs don't stop at them.
+- **The rules for pressing, scoring and tallying the bets never panic.** In particular, the panics that are written in `Predictor.predict` and `leader` can't be reached, so the proofs don't stop at them.
 
 ### Where the proofs stop
 
 - They're about the values that the page is given, and none says what it draws. Nor does one say that `play.stet` passes in the right time, or each press once.
-- A claim is about calls that return. The views, the wording, the sound, the storage and the pose outside a wait aren't proved free of panics, and any index or sum there that isn't proved safe is checked at run time.
+- A claim is about calls that return. The views, their handlers, the wording, the sound, the storage and the pose outside a wait aren't proved free of panics, and any index or sum there that isn't proved safe is checked at run time.
 - They take it that memory doesn't run out, and that some unproved code in Stet's library works. The one about the best score also rests on Stet's experimental model of a page.
 
 ## What's only tested

@@ -25,8 +25,9 @@ class Timing(PageTest):
             self.call("Input.dispatchMouseEvent", type=kind, timestamp=timestamp, **button)
 
     def tap(self, timestamp):
-        for kind, fingers in [("touchStart", [self.on_the_switch()]), ("touchEnd", [])]:
-            self.call("Input.dispatchTouchEvent", type=kind, timestamp=timestamp, touchPoints=fingers)
+        for kind, points in [("touchStart", [self.on_the_switch()]), ("touchEnd", [])]:
+            touch = {"type": kind, "touchPoints": points}
+            self.call("Input.dispatchTouchEvent", timestamp=timestamp, **touch)
 
     def on_the_switch(self):
         [box] = self.read("#switch", "getBoundingClientRect().toJSON()")

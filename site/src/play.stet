@@ -7,6 +7,8 @@ import ./sound
 const stillness_ms = 6000
 
 pub var session = Session()
+
+// The latest time of any frame or press. They share a clock, but needn't arrive in order.
 var now: Size = 0
 
 pub live phase = @session.phase(@now)
@@ -24,7 +26,6 @@ live is_moving = match @phase {
   :waiting(waited_ms) => waited_ms < max(stillness_ms, @session.game.sealed.expected_ms)
 }
 
-// Frames and events are stamped by the same clock, but they needn't arrive in that order.
 fn whole_ms(time_stamp: F64) -> Size {
   time_stamp.round().to_int() else panic("a time stamp is finite")
 }
