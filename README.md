@@ -10,21 +10,18 @@ The page is HTML and SVG, written in Stet. Stet's pages are experimental, and th
     stet test --scripts # also runs test/, which needs Python 3.11 or later
     stet release        # writes the site to site/dist
 
-## Questions for the owner
-
-- **Should a gap be timed from press to press?** It's timed from when the switch goes off, so someone who presses every 1.5 s exactly is read as mixing short and long, and fools the box in 12 rounds of 40. Timed from the press, they'd be an open book, but nobody could go short after an escape, which keeps the switch on for a second or more.
-- **Should the finger's pounce be readable?** A simulated player who looks at 600 ms and reacts in 250 ms is never caught while the finger is out, and averages about 3,500 points to a coin's 2,900. A later pounce would stop that, but leave less time to see the finger waiting.
-- **When has a habit been shaken off?** The report says so if it was kept no more than half the time over the whole game. So 2 short waits, 20 long and 18 short "shook off" going short. It could go by the last few rounds, or just give the figures.
-- **Should a game be harder to lose?** Start over doesn't ask first, and a reload drops the game or its report. Only the best score is kept.
-
 ## Where the brief was open
 
-- **A gap is timed from when the switch goes off,** and not from the last press, since the box decides how long it stays on. There's no pause, so walking away is just a long wait.
+- **A wait is timed from when the switch goes off,** and not from the last press. That's what the needle shows, and it leaves both choices open in every round. But the switch stays on longer after some rounds than others, so a steady beat may be read as a mix of short and long. There's no pause, so walking away is just a long wait.
 - **The first press only wakes the box.** It has no wait before it to guess, so it isn't one of the forty, and earns nothing.
 - **A predictor's record** is how many earlier presses it got right, whether or not it was being followed. A tie goes to the simplest. There are six: your favorite wait, what follows your last one, two, three or four waits, and how you react to being caught or getting away.
 - **A habit** has to have been kept at least twice, and more often than not. With none to go on, the box guesses short. A habit *betrays* you when the box bets on it and is right, and the report lists those that it bet on.
 - **The finger has a tell.** It lurks in the same way whatever the guess, and pounces about a third of a second before it expects you. It stays in for two rounds, and then comes further out the better its predictor's record is, even on a blind guess. If you stall to read the pounce, it learns to come later, but still gives you that third of a second.
+- **The pounce can be read,** so a quick player can see it and take the other wait. Watching the finger is a fair skill, and it limits itself, since a box that keeps losing stops coming out. The finger stays in until the press whenever the best predictor has been right no more often than wrong.
 - **Nothing is random, and each game starts afresh,** so the same waits always meet the same guesses.
+- **Start over doesn't ask, and a reload drops the game or its report.** Neither can be brought back. Only the best score and whether it's muted are kept.
+- **Only a habit that betrayed you gets a card.** There are three at most, in the report's order, and each gives its habit and its count as the report does. A cue is drawn as it was played, oldest on the left, then an arrow and the wait that follows. Blind guesses get no card. If no habit betrayed you, one card says "I’ve got nothing on you."
+- **The predictors' table stays a table on a phone.** Down to 340 pixels wide, it has one row of headings and one row for each predictor, and doesn't scroll sideways.
 
 ## What's proved
 
