@@ -1,5 +1,6 @@
 // Helpers that play the page as a person would.
 import test_tabs { BrowserTab, css, open_blank_tab, wait }
+import ./rules/samples
 
 pub const switch = "Flip the switch on"
 
@@ -54,5 +55,13 @@ pub fn open_finished(morse: Str) -> BrowserTab {
   tab = open_awake()
   play(tab, morse)
   wait(1s)
+  tab
+}
+
+// Here "." is just 500 ms and "-" is 1,500 ms, so the score is exact too.
+pub fn open_finished_exactly(morse: Str) -> BrowserTab {
+  tab = open_awake()
+  play_exactly(tab, samples.waits_ms(morse))
+  wait(2s)
   tab
 }

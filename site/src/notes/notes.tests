@@ -1,5 +1,7 @@
-import test_tabs { BrowserTab, css, role, wait }
-import ../player { open_awake, open_finished, play, sample_game, scoreboard, switch }
+import test_tabs { BrowserTab, css, in_row, role, wait }
+import ../player {
+  open_awake, open_finished, open_finished_exactly, play, sample_game, scoreboard, switch,
+}
 
 with test_tabs
 
@@ -115,4 +117,18 @@ test "a player who beats the box is told so, and which habits they shook off" {
     "When you fool it, you change pace. You did that 12 times out of 27, so you shook it off. 4 hits in 12 bets",
     "When it catches you, you change pace. You did that 8 times out of 12. 3 hits in 6 bets",
   ]
+}
+
+test "a player who ends on eighteen short waits isn't told that they shook that off" {
+  set_time_limit(120s)
+  tab = open_finished_exactly(".." + "-".repeat(20) + ".".repeat(18))
+  expect scoreboard(tab) == ["40 / 40", "1,050", "35"]
+  lines = tab.texts(css(".finding"))
+  expect lines.filter(line => line.starts_with("Given the choice")) == [
+    "Given the choice, you go long. You did that 20 times out of 40, so it didn’t hold over the whole game. 17 hits in 19 bets",
+    "Given the choice, you go short. You did that 20 times out of 40, so it didn’t hold over the whole game. 0 hits in 2 bets",
+  ]
+  expect tab.texts(in_row("When it catches you, you repeat yourself.", css(".evidence")))
+    == ["You did that 32 times out of 34."]
+  expect not tab.screen().contains("shook")
 }
