@@ -1,4 +1,5 @@
 // Helpers that let a test write its waits in Morse, where "." is short and "-" is long.
+import random
 import ./game { Game }
 import ./habit { Habit }
 import ./press { Press, Wait }
@@ -21,3 +22,17 @@ pub fn played(waits: [Size]) -> Game {
 }
 
 pub fn game_of(morse: Str) -> Game { played(waits_ms(morse)) }
+
+// Forty waits in one rhythm and then another, with a few slips, so that only some habits last.
+pub fn drawn_morse(seed: u32) -> Text {
+  var dice = random.new(seed), morse = ""
+  for end in [dice.below(40), 40] {
+    rhythm = List.filled_by(1 + dice.below(8), _ => dice.below(2) == 0)
+    while morse.size < end {
+      is_long = rhythm[morse.size % rhythm.size] != (dice.below(12) == 0)
+      morse.add(if is_long { "-" } else { "." })
+    }
+  }
+
+  morse
+}
