@@ -20,6 +20,7 @@ The page is HTML and SVG, written in Stet. Stet's pages are experimental, and th
 - **The pounce can be read,** so a quick player can see it and take the other wait. Watching the finger is a fair skill, and it limits itself, since a box that keeps losing stops coming out. The finger stays in until the press whenever the best predictor has been right no more often than wrong.
 - **Nothing is random, and each game starts afresh,** so the same waits always meet the same guesses.
 - **Start over doesn't ask, and a reload drops the game or its report.** Neither can be brought back. Only the best score and whether it's muted are kept.
+- **The report judges a habit by the whole game,** and not by how it ended. One that was kept no more than half the time "didn’t hold over the whole game".
 - **Only a habit that betrayed you gets a card.** There are three at most, in the report's order, and each gives its habit and its count as the report does. A cue is drawn as it was played, oldest on the left, then an arrow and the wait that follows. Blind guesses get no card. If no habit betrayed you, one card says "I’ve got nothing on you."
 - **The predictors' table stays a table on a phone.** Down to 340 pixels wide, it has one row of headings and one row for each predictor, and doesn't scroll sideways.
 

@@ -21,7 +21,7 @@ view Line(finding: Finding, rounds: List<Round>) {
         <h4>{wording.sentence(found)}</h4>
         <p class="evidence">
           "You did that {evidence.kept} times out of {evidence.chances}"
-          if evidence.is_convincing() { "." } else { ", so you shook it off." }
+          if evidence.is_convincing() { "." } else { ", so it didn’t hold over the whole game." }
         </p>
       } else {
         <h4>"Blind guesses"</h4>

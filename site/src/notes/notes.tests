@@ -108,13 +108,13 @@ test "the predictors are ranked by their records, with the rounds that each was 
   ]
 }
 
-test "a player who beats the box is told so, and which habits they shook off" {
+test "a player who beats the box is told so, and which habits didn't hold" {
   set_time_limit(120s)
   tab = open_finished("--..-.-..--.---.....-.--.-..-----..-...-")
   expect tab.texts(css("h2")) == ["You know the box."]
   expect tab.count(css(".mood-sulking")) == 1
   expect tab.texts(css(".finding"))[..2] == [
-    "When you fool it, you change pace. You did that 12 times out of 27, so you shook it off. 4 hits in 12 bets",
+    "When you fool it, you change pace. You did that 12 times out of 27, so it didn’t hold over the whole game. 4 hits in 12 bets",
     "When it catches you, you change pace. You did that 8 times out of 12. 3 hits in 6 bets",
   ]
 }
