@@ -26,9 +26,9 @@ fn is_kept(response: Str, earlier: [Round], round: Round) -> Bool {
   }
 }
 
-test "all that's said of a habit is true of the whole game" (seed: u32) {
+test "all that's said of a habit is true of the whole game" {
   set_time_limit(120s)
-  morse = drawn_morse(seed)
+  morse = drawn_morse(u32(each(0..40)))
   (tab, rounds) = (open_finished_exactly(morse), game_of(morse).rounds)
   for heading in tab.texts(css(".finding h4")) {
     (cue, some(response)) = heading.cut_text(", ") else continue

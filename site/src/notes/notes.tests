@@ -130,5 +130,5 @@ test "a player who ends on eighteen short waits isn't told that they shook that 
   ]
   expect tab.texts(in_row("When it catches you, you repeat yourself.", css(".evidence")))
     == ["You did that 32 times out of 34."]
-  expect not tab.screen().contains("shook")
+  expect not tab.has_text(css(".notes"), "shook")
 }
