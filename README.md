@@ -33,6 +33,7 @@ These hold for every game.
 - **It follows the best record.** Each guess is the prediction of a predictor whose record so far no other beats, and a tie goes to the simplest. The guess is put down to that predictor's habit, and is blind, and short, only if that predictor has none. (`rules/guess.stet`)
 - **The habits are real.** A predictor bets only on the kind of habit that it's named for, or on a shorter run. The habit's cue has just come, and it has been kept at least twice and more often than not. If there's any such habit, the predictor finds one and predicts by it, even when it isn't being followed. The "11 times out of 13" figures are exact. (`rules/predictor.stet`, `rules/habit.stet`)
 - **The report's counts match the rounds.** The bets and hits for each habit, for the blind guesses and for each predictor are exactly those of the rounds played. The habits and the blind guesses add up to all the rounds and all the hits. Just the habits that were bet on are listed, once each, with the most hits first and the blind guesses last. (`rules/report.stet`)
+- **The habits that are picked for the cards did betray you,** each at least once and just as often as its count says. They're the report's first lines, three at most, and no habit with a hit is left out while there's room. None is picked only if no habit betrayed you. Drawing them is only tested. (`rules/report.stet`)
 - **The finger is there waiting.** Once the predictor that's followed has been right three more times than wrong, a press of the guessed kind finds the finger at the switch and earns 10 points, unless it's over 100 ms sooner than expected. Working out when to expect it is only tested. (`rules/chase.stet`, `scene/pose.stet`)
 - **The finger doesn't give the guess away before it pounces.** In two games that show the same record, such as 6 of 10 right, the finger, the lid and the lever move identically until 350 ms before either box expects its press. That says nothing of a player who's expected sooner, for whom the pounce is under way as the wait begins. (`scene/pose.stet`)
 - **A round is worth 10 to 30 points if you're caught.** If not, it's 100, and 25 more for each further escape in a row, up to 200. The switch stays on for a hundredth of a second a point, and the score climbs at that rate. It never falls, and whenever the switch is off, it's the sum of the rounds. (`rules/chase.stet`, `rules/session.stet`)

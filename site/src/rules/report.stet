@@ -3,6 +3,8 @@ import ./game { Round }
 import ./habit { Habit }
 import ./predictor { Predictor }
 
+const most_cards = 3
+
 // How many rounds the box bet on something, and how many of those bets caught the player.
 pub data Tally { bets: Int = 0, hits: Int = 0 }
 
@@ -43,7 +45,7 @@ pub fn findings(rounds: [Round]) -> List<Finding> {
     every j in 0..i { result[i].habit != result[j].habit }
   }
 
-  // The cards show the first three, so the worst come first, and the blind guesses last.
+  // The worst come first, and the blind guesses last.
   claim every i in 1..result.size {
     result[i - 1].habit is not none
       and (result[i].habit is none or result[i].tally.hits <= result[i - 1].tally.hits)
@@ -71,6 +73,40 @@ pub fn findings(rounds: [Round]) -> List<Finding> {
 
   found.sort_by(finding => (finding.habit is none, -finding.tally.hits, finding.tally.bets))
   found
+}
+
+// A habit that betrayed the player, and how many times it did.
+pub data Betrayal { habit: Habit, hits: Int }
+
+// The habits that get a card.
+pub fn worst_betrayals(rounds: [Round]) -> List<Betrayal> {
+  claim never panics
+  claim result.size <= 3
+
+  // Each did betray the player, just that often, and there are none only if no habit did.
+  claim every one in result {
+    one.hits >= 1
+      and one.hits == rounds.count(round => round.guess.habit == one.habit and round.is_hit())
+  }
+  claim result.is_empty() == not rounds.any(round => round.guess.habit is not none and round.is_hit())
+
+  // They're the report's first lines, and no habit with a hit is left out while there's room.
+  spec lines = findings(rounds)
+  claim result.size <= lines.size and every i in 0..result.size {
+    lines[i].habit == result[i].habit and lines[i].tally.hits == result[i].hits
+  }
+  claim if result.size < 3 {
+    every i in result.size..lines.size { lines[i].habit is none or lines[i].tally.hits == 0 }
+  }
+
+  var worst = List<Betrayal>()
+  for finding in findings(rounds).first_items(most_cards) {
+    found = finding.habit else break
+    if finding.tally.hits == 0 { break }
+    worst.push(Betrayal { habit: found, hits: finding.tally.hits })
+  }
+
+  worst
 }
 
 // The rounds in which the box followed this predictor.

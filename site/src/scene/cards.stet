@@ -19,15 +19,28 @@ const coil_length = 11.0
 const mark_spacing = 29
 
 pub view Cards(rounds: List<Round>) {
-  live worst = report.findings(rounds).first_items(perches.size).list()
+  live worst = report.worst_betrayals(rounds)
 
-  for rank, finding in @worst key rank {
-    found = finding.habit else continue
-    <g class="popping" style.animation-delay="{400 + rank * 180}ms">
-      <Spring perch={perches[rank]}/>
-      <Card habit={found} hits={finding.tally.hits} perch={perches[rank]}/>
-    </g>
+  for rank, betrayal in @worst key rank {
+    <Card rank={rank}><Boast habit={betrayal.habit} hits={betrayal.hits}/></Card>
   }
+  if @worst.is_empty() {
+    <Card rank={0}>
+      <text y="-5">"I’ve got nothing " <tspan x="0" dy="21">"on you."</tspan></text>
+    </Card>
+  }
+}
+
+view Card(rank: Int, children: view()) {
+  perch = perches[rank]
+
+  <g class="popping" style.animation-delay="{400 + rank * 180}ms">
+    <Spring perch={perch}/>
+    <g class="habit-card" transform="translate({perch.x} {perch.y}) rotate({perch.tilt})">
+      <rect class="paper" x="-98" y="-46" width="196" height="92" rx="6"/>
+      children()
+    </g>
+  </g>
 }
 
 view Spring(perch: Perch) {
@@ -41,18 +54,15 @@ view Spring(perch: Perch) {
   />
 }
 
-view Card(habit: Habit, hits: Int, perch: Perch) {
-  <g class="habit-card" transform="translate({perch.x} {perch.y}) rotate({perch.tilt})">
-    <rect class="paper" x="-98" y="-46" width="196" height="92" rx="6"/>
-    if habit is :run(cue, next) and not cue.is_empty() {
-      <Run cue={cue} next={next}/>
-    } else {
-      (cue, response) = wording.clauses(habit)
-      <text y="-19">{cue}</text>
-      <text y="2">{response}</text>
-    }
-    <text class="betrayals" y="32">"betrayed you {hits}×"</text>
-  </g>
+view Boast(habit: Habit, hits: Int) {
+  if habit is :run(cue, next) and not cue.is_empty() {
+    <Run cue={cue} next={next}/>
+  } else {
+    (cue, response) = wording.clauses(habit)
+    <text y="-19">{cue}</text>
+    <text y="2">{response}</text>
+  }
+  <text class="betrayals" y="32">"betrayed you {hits}×"</text>
 }
 
 view Run(cue: List<Wait>, next: Wait) {
