@@ -1,5 +1,5 @@
 import test_tabs { BrowserTab, css, in_row }
-import ../player { open_finished_exactly, scoreboard }
+import ../player { open_finished_exactly, sample_game, scoreboard }
 import ../rules/samples { drawn_morse }
 
 with test_tabs
@@ -67,4 +67,39 @@ test "the cards are the report's first three habits that had a hit, with the sam
 
   if expected.is_empty() { expected.push(nothing_on_you) }
   expect read_cards(tab) == expected.first_items(3)
+}
+
+// Whether the screen has each card's drawing from left to right, in the order that it's read here.
+fn are_drawn_in_order(tab: BrowserTab) -> Bool {
+  tab.set_reduced_motion(true)  // A card has no size as it starts to spring out.
+  for rank in 0..tab.count(css(".habit-card")) {
+    if symbols(tab, card_at(rank)).is_empty() { continue }
+    boxes = tab.bounding_boxes(css("{card_at(rank)} g > *"))
+    for i in 1..boxes.size {
+      if boxes[i].x < boxes[i - 1].x + boxes[i - 1].width { return false }
+    }
+  }
+
+  true
+}
+
+test "a card draws its cue oldest first, then the arrow, then the wait that follows" {
+  set_time_limit(120s)
+  tab = open_finished_exactly(sample_game)
+  expect are_drawn_in_order(tab)
+  expect symbols(tab, card_at(0)) == ["short", "long", "arrow", "short"]
+  expect symbols(tab, card_at(1)) == ["long", "short", "arrow", "short"]
+  expect read_cards(tab) == [
+    "After short-long, you go short betrayed you 8×",
+    "After long-short, you go short betrayed you 7×",
+    "Given the choice, you go short betrayed you 7×",
+  ]
+}
+
+test "the longest cues are drawn in order too" {
+  set_time_limit(120s)
+  tab = open_finished_exactly("----.".repeat(8))
+  expect are_drawn_in_order(tab)
+  expect symbols(tab, card_at(1)) == ["long", "long", "long", "short", "arrow", "long"]
+  expect symbols(tab, card_at(2)) == ["long", "long", "short", "long", "arrow", "long"]
 }
