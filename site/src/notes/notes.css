@@ -19,6 +19,13 @@
 
 .notes :global(table), .notes :global(tr), .notes :global(th), .notes :global(td) { background: var(--paper) }
 
+/* On a phone the table is set tighter, so that all four columns fit without scrolling. */
+@media (max-width: 30rem) {
+  .notes :global(th), .notes :global(td) { min-width: 0; padding-inline: 0; font-size: 0.9rem; line-height: 1.3 }
+  .notes :global(thead th), .notes :global(tbody small) { font-size: 0.8rem }
+  .notes :global(.table-sort) { gap: 0.1rem; margin-inline: 0; padding-inline: 0.25rem 0 }
+}
+
 header { display: grid; gap: 0.75rem }
 h2, h3, p { margin: 0 }
 h2, h3 { font-family: var(--font-heading) }

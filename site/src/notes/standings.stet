@@ -38,7 +38,7 @@ pub view Standings(rounds: List<Round>) {
   ]
   live table = data_table.table(@rows, row => row.title, @columns, default_sort: "-right")
 
-  <data_table.Table table={@table} label="Predictors">
+  <data_table.Table table={@table} label="Predictors" cards={false}>
     view cell(row, field) {
       if field == "title" {
         <div><b>{row.title}</b><div class="muted"><small>{row.method}</small></div></div>

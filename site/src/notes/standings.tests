@@ -1,0 +1,44 @@
+import test_tabs { BrowserTab, css }
+import ../player { open_finished_exactly, sample_game }
+
+with test_tabs
+
+// There's one row of headings and six of figures, lined up in columns, and none is out of sight.
+fn expect_one_table(tab: BrowserTab, screen_width: Int) {
+  expect tab.texts(css("thead th")) == ["Predictor", "Right", "Followed", "Hits"]
+  cells = tab.bounding_boxes(css("th, td"))
+  expect cells.size == 7 * 4
+  for i, cell in cells {
+    expect cell.x == cells[i % 4].x and cell.y == cells[i - i % 4].y
+    expect 0.0 <= cell.x and cell.x + cell.width <= F64(screen_width)
+  }
+
+  expect not tab.overflows_horizontally(css("html, .notes, .data-table"))
+}
+
+test "the predictors are one table that fits the screen, down to a small phone's" {
+  set_time_limit(120s)
+  tab = open_finished_exactly(sample_game)
+  tab.set_reduced_motion(true)
+
+  // These are on both sides of each width at which the layout changes.
+  for width in [1280, 992, 991, 640, 481, 480, 390, 340] {
+    tab.resize(width, 640)
+    expect_one_table(tab, width)
+    expect tab.bounding_box(css(".data-table")).height <= 640.0
+  }
+
+  shown = tab.texts(css(".data-table"))[0]
+  expect shown.starts_with(
+    "Predictor Right Followed Hits Two back What follows your last two 32 25 22 "
+  )
+  for heading in ["Right", "Followed", "Hits"] {
+    expect shown.words().list().count(word => word == heading) == 1
+  }
+
+  // With no menu to sort by, the headings do that.
+  expect tab.texts(css(".notes select")).is_empty()
+  tab.click(css("thead button", text: "Followed"))
+  expect tab.texts(css("tbody tr > :nth-child(3)")) == ["0", "0", "0", "0", "15", "25"]
+  expect_one_table(tab, 340)
+}
