@@ -18,6 +18,7 @@
 }
 
 .notes :global(table), .notes :global(tr), .notes :global(th), .notes :global(td) { background: var(--paper) }
+.notes :global(tr) { --row-background: var(--paper) }
 
 /* On a phone the table is set tighter, so that all four columns fit without scrolling. */
 @media (max-width: 30rem) {
