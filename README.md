@@ -54,7 +54,7 @@ These hold for every game.
 - That each key, click or tap counts once, at the time when it was made, even on a busy page.
 - Keeping the best score, and that a report calls only its own score a new best. Page tests check that after every event.
 - That the game goes on if the sound can't start.
-- All that the page shows. Page tests play whole games, and read back the scoreboard, the tape, the cards and the report. They also try held keys, hammering, touch, a hidden tab, starting over, full storage, a phone's screen and a high-contrast theme.
+- All that the page shows. Page tests play whole games, and read back the scoreboard, the tape, the cards and the report. In forty drawn games, they count each habit again from its heading, and compare the cards with the report. They measure where the cards' marks and the table's cells are on the screen. They also try held keys, hammering, touch, a hidden tab, starting over, full storage, a phone's screen and a high-contrast theme.
 
 The sounds run in a test without an error, but nobody has listened to them. The page hasn't been tried with a real screen reader.
 
