@@ -88,13 +88,16 @@ pub fn worst_betrayals(rounds: [Round]) -> List<Betrayal> {
     one.hits >= 1
       and one.hits == rounds.count(round => round.guess.habit == one.habit and round.is_hit())
   }
-  claim result.is_empty() == not rounds.any(round => round.guess.habit is not none and round.is_hit())
+
+  claim result.is_empty()
+    == not rounds.any(round => round.guess.habit is not none and round.is_hit())
 
   // They're the report's first lines, and no habit with a hit is left out while there's room.
   spec lines = findings(rounds)
   claim result.size <= lines.size and every i in 0..result.size {
     lines[i].habit == result[i].habit and lines[i].tally.hits == result[i].hits
   }
+
   claim if result.size < 3 {
     every i in result.size..lines.size { lines[i].habit is none or lines[i].tally.hits == 0 }
   }
