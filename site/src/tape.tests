@@ -1,5 +1,5 @@
 import test_tabs { BrowserTab, css, role }
-import ./player { open_awake, play, play_exactly, sample_game, scoreboard }
+import ./player { open_awake, open_finished_exactly, play, play_exactly, sample_game, scoreboard }
 import ./rules/game { Game, presses_of }
 
 with test_tabs
@@ -64,4 +64,12 @@ test "the page shows each of forty rounds as the rules played it" {
     == expected.rounds.map(round => if round.guess.wait == :short { "." } else { "-" }).join("")
   expect marks(tab, 2) == morse
   expect tab.count(css(".following")) == 0
+}
+
+test "a small phone shows the end of a tape that's full of long waits" {
+  set_time_limit(120s)
+  tab = open_finished_exactly("--..-.--...--.--...-.---.--..-....----.-")
+  tab.resize(340, 640)
+  last = tab.bounding_box(role(:img, "Round 40: guessed short, was long"))
+  expect last.x + last.width <= 340.0
 }
