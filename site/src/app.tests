@@ -1,5 +1,7 @@
 import test_tabs { css, open_tab, role, wait }
-import ./player { is_lit, open_awake, open_muted, play, sample_game, scoreboard, switch }
+import ./player {
+  is_lit, open_awake, open_finished_exactly, open_muted, play, sample_game, scoreboard, switch,
+}
 
 with test_tabs
 
@@ -158,6 +160,18 @@ test "the page fits a small phone from start to finish" {
   wait(1s)
   expect tab.is_visible("Play again")
   expect not tab.overflows_horizontally(css("html, .desk, .notes"))
+}
+
+// The room hides whatever spills out of it, so the page itself would never seem too wide.
+test "nothing is cut off at any width, even when every round has the widest mark" {
+  set_time_limit(120s)
+  tab = open_finished_exactly("-".repeat(40))
+  tab.set_reduced_motion(true)
+  for width in 340..1300 by 20 {
+    tab.resize(width, 640)
+    expect (width, tab.overflows_horizontally(css(".room, .tape, .strip, .notes")))
+      == (width, false)
+  }
 }
 
 test "nothing that a person does at random breaks the page" {
