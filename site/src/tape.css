@@ -3,6 +3,7 @@
 
 .strip {
   display: flex;
+  min-width: 0;
   padding-right: 0.25rem;
   border-radius: 3px;
   background: var(--paper);
