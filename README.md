@@ -1,8 +1,8 @@
 # The Box That Knows You
 
-A little box wants only to be switched off. Tap it or press Space to switch it on, and you earn points until its finger comes out to undo that. Before each press, it guesses whether your wait will be short (under a second) or long. If it's right, you get 10 to 30 points, depending on how far the finger had crept. If you fool it, you get 100, rising to 200 for a streak. After forty rounds, the lid opens on the habits that it found, and how often each betrayed you.
+A little box wants only to be switched off. Tap it or press Space to switch it on, and you earn points until its finger comes out to undo that. Before each press, it guesses whether your wait will be short (under a second) or long. If it's right, you get 10 to 30 points, depending on how far the finger had crept. If you fool it, you get 100, rising to 200 for a streak. After forty rounds, the lid opens on the habits that it found, and how often each betrayed you. It remembers your last three games, and uses them against you.
 
-The page is HTML and SVG, written in Stet. Stet's pages are experimental, and this one has been tried only in Chromium. It keeps your best score and whether it's muted in the browser.
+The page is HTML and SVG, written in Stet. Stet's pages are experimental, and this one has been tried only in Chromium. It keeps those games, your best score and whether it's muted in the browser.
 
     stet run --watch    # serves it, and needs Node 22.15 or later
     stet prove          # proves the claims
@@ -14,15 +14,27 @@ The page is HTML and SVG, written in Stet. Stet's pages are experimental, and th
 
 - **A wait is timed from when the switch goes off,** and not from the last press. That's what the needle shows, and it leaves both choices open in every round. But the switch stays on longer after some rounds than others, so a steady beat may be read as a mix of short and long. There's no pause, so walking away is just a long wait.
 - **The first press only wakes the box.** It has no wait before it to guess, so it isn't one of the forty, and earns nothing.
-- **A predictor's record** is how many earlier presses it got right, whether or not it was being followed. A tie goes to the simplest. There are six: your favorite wait, what follows your last one, two, three or four waits, and how you react to being caught or getting away.
+- **A predictor's record** is how many earlier presses it got right, in this game and the remembered ones, whether or not it was being followed. A tie goes to the simplest. There are six: your favorite wait, what follows your last one, two, three or four waits, and how you react to being caught or getting away.
 - **A habit** has to have been kept at least twice, and more often than not. With none to go on, the box guesses short. A habit *betrays* you when the box bets on it and is right, and the report lists those that it bet on.
-- **The finger has a tell.** It lurks in the same way whatever the guess, and pounces about a third of a second before it expects you. It stays in for two rounds, and then comes further out the better its predictor's record is, even on a blind guess. If you stall to read the pounce, it learns to come later, but still gives you that third of a second.
-- **The pounce can be read,** so a quick player can see it and take the other wait. Watching the finger is a fair skill, and it limits itself, since a box that keeps losing stops coming out. The finger stays in until the press whenever the best predictor has been right no more often than wrong.
-- **Nothing is random, and each game starts afresh,** so the same waits always meet the same guesses.
-- **Start over doesn't ask, and a reload drops the game or its report.** Neither can be brought back. Only the best score and whether it's muted are kept.
-- **The report judges a habit by the whole game,** and not by how it ended. One that was kept no more than half the time "didn’t hold over the whole game".
+- **The finger has a tell.** It lurks in the same way whatever the guess, and pounces about a third of a second before it expects you. For a stranger, it stays in for two rounds. It comes further out the more its predictor's right answers outnumber its wrong ones, even on a blind guess. If you stall to read the pounce, it learns to come later, but still gives you that third of a second.
+- **The pounce can be read,** so a quick player can see it and take the other wait. Watching the finger is a fair skill, and it limits itself, since a box that keeps losing stops coming out. The finger stays in until the press whenever the best predictor has been right no more often than wrong in this game, once its head start is added.
+- **Nothing is random,** so with the same games remembered, the same waits always meet the same guesses.
+- **Start over doesn't ask, and a reload drops the game or its report.** Neither can be brought back, though a finished game is still remembered.
+- **The report judges a habit by the whole game,** and not by how it ended. Only one that was kept no more than half the time in this game "didn’t hold over the whole game".
 - **Only a habit that betrayed you gets a card.** There are three at most, in the report's order, and each gives its habit and its count as the report does. A cue is drawn as it was played, oldest on the left, then an arrow and the wait that follows. Blind guesses get no card. If no habit betrayed you, one card says "I’ve got nothing on you."
 - **The predictors' table stays a table on a phone.** Down to 340 pixels wide, it has one row of headings and one row for each predictor, and doesn't scroll sideways.
+
+## What it remembers
+
+- **It keeps your last three finished games,** through a reload. A game counts from its fortieth press, and an unfinished one never does. Games from different tabs all count, in the order that they finish.
+- **A game and its report draw on what was remembered when you woke the box,** whatever another tab does meanwhile. Finishing adds that game alone, so one that was forgotten or pushed out never comes back.
+- **A habit's evidence is added up** over the remembered games and this one. A cue never reaches from one game into the next, but the recent waits that tell the finger when to expect you do.
+- **Each predictor comes in with its right answers** from those games, as they were scored at the time. Its lead there, of right answers over wrong, gives the finger a head start of 0 to 3. The line that names the followed predictor still appears after the first round.
+- **The report counts this game alone.** What comes from earlier games is said separately, as "Came in with 38 of 40" or "In earlier games, 22 out of 26".
+- **"Forget me" erases the games at once,** without asking. Your best score and muting stay.
+- **If any of what's kept can't be read, you're a stranger.** If a game can't be saved, play goes on.
+
+It has limits. The box takes everyone at one browser for the same player. After "Forget me", a memorized list of waits works again.
 
 ## What's proved
 
