@@ -33,7 +33,7 @@ view Page() {
       </div>
     </div>
     if play.is_open {
-      <Notes rounds={play.rounds}>
+      <Notes game={play.session.game}>
         <button class="primary" on.click={play.start_over()}>"Play again"</button>
         <CopyResult rounds={play.rounds}/>
         <BestScore is_new={best.is_new}/>
@@ -72,12 +72,12 @@ view Instructions() {
 
 view Following() {
   live leader = play.session.game.sealed.predictor
-  live record = @leader.record(game.presses_of(play.rounds))
+  live right = @leader.right(play.session.game.memory, game.presses_of(play.rounds))
 
   <p class="following">
     "Following its best predictor, "
     <b>{@leader.title}</b>
-    ", which has {@record} of {play.rounds.size} right."
+    ", which has {@right} of {play.rounds.size} right."
   </p>
 }
 

@@ -1,6 +1,7 @@
 import test_tabs { BrowserTab, css, role }
 import ./player { open_awake, open_finished_exactly, play, play_exactly, sample_game, scoreboard }
 import ./rules/game { Game, presses_of }
+import ./rules/memory { Memory }
 
 with test_tabs
 
@@ -39,7 +40,7 @@ test "the page shows each of forty rounds as the rules played it" {
   set_time_limit(120s)
   morse = sample_game[..39] + "-"
   tab = open_awake()
-  var expected = Game()
+  var expected = Game(Memory())
   for i, mark in morse.bytes {
     // A wait that's timed even a millisecond out is of the other kind.
     wait_ms: Size = if mark == '.' { 999 } else { 1000 }
@@ -55,7 +56,7 @@ test "the page shows each of forty rounds as the rules played it" {
 
     if number == 40 { break }
     leader = expected.sealed.predictor
-    record = leader.record(presses_of(expected.rounds))
+    record = leader.record(Memory(), presses_of(expected.rounds))
     expect tab.texts(css(".following"))
       == ["Following its best predictor, {leader.title}, which has {record} of {number} right."]
   }

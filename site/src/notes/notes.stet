@@ -1,20 +1,20 @@
 // The closing report, on a sheet of the box's notepaper.
-import ../rules/game { Round }
+import ../rules/game { Game }
 import ../rules/report
 import ./habits { Habits }
 import ./standings { Standings }
 import ./wording
 
 // Its children are the buttons that go under the verdict.
-pub view Notes(rounds: List<Round>, children: view()) {
-  live hits = report.total_hits(rounds)
+pub view Notes(game: Game, children: view()) {
+  live hits = report.total_hits(game.rounds)
 
   <article class="notes light" aria-label="The box’s notes">
     <header>
       <h2>{wording.verdict(@hits)}</h2>
       <p class="summary">
         "The box caught you in "
-        <strong>"{@hits} of {rounds.size}"</strong>
+        <strong>"{@hits} of {game.rounds.size}"</strong>
         " rounds. {wording.comparison_with_a_coin(@hits)}"
       </p>
       <div class="row">children()</div>
@@ -24,14 +24,14 @@ pub view Notes(rounds: List<Round>, children: view()) {
       <p class="explanation">
         "Each strip is your forty rounds. The tall marks are where the box bet on that habit, and the solid ones are where it betrayed you."
       </p>
-      <Habits rounds={rounds}/>
+      <Habits rounds={game.rounds}/>
     </section>
     <section>
       <h3>"How it guessed"</h3>
       <p class="explanation">
         "Six predictors each made a guess before every press. The box followed whichever had been right most often so far, and sealed that guess before you moved."
       </p>
-      <Standings rounds={rounds}/>
+      <Standings game={game}/>
     </section>
   </article>
 }

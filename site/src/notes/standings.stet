@@ -1,7 +1,7 @@
 // The report's table of predictors.
 import fields
 import extra/data_table
-import ../rules/game { Round, presses_of }
+import ../rules/game { Game, presses_of }
 import ../rules/predictor { Predictor }
 import ../rules/report
 
@@ -17,19 +17,19 @@ table method(predictor: Predictor) -> Str {
   :nerves     => "How you take winning and losing"
 }
 
-fn standing(predictor: Predictor, rounds: [Round]) -> Standing {
-  tally = report.tally_of(predictor, rounds)
+fn standing(predictor: Predictor, game: Game) -> Standing {
+  tally = report.tally_of(predictor, game.rounds)
   Standing {
     title: predictor.title,
     method: method(predictor),
-    right: predictor.record(presses_of(rounds)),
+    right: predictor.right(game.memory, presses_of(game.rounds)),
     followed: tally.bets,
     hits: tally.hits,
   }
 }
 
-pub view Standings(rounds: List<Round>) {
-  live rows = Predictor.all.map(one => standing(one, rounds))
+pub view Standings(game: Game) {
+  live rows = Predictor.all.map(one => standing(one, game))
   live columns = [
     data_table.column("title", "Predictor", sortable: false, cell_class: "wrap"),
     data_table.column("right", "Right"),

@@ -1,5 +1,8 @@
 // A game of forty rounds. Only this file can change one, so its claims hold whatever the page does.
+import ./chase
 import ./guess { Guess }
+import ./memory { Memory, PastGame }
+import ./predictor { Predictor }
 import ./press { Press, classify }
 
 pub const round_count = 40
@@ -19,20 +22,32 @@ pub fn presses_of(rounds: [Round]) -> List<Press> {
   rounds.map(round => round.press)
 }
 
-pub type Game { pub readonly rounds: List<Round>, pub readonly sealed: Guess }
+// `memory` is what the box remembered as the game began.
+pub type Game {
+  pub readonly memory: Memory,
+  pub readonly rounds: List<Round>,
+  pub readonly sealed: Guess,
+}
   claim @rounds.size <= 40
-  // The guess for the next press has already been made, from the presses so far.
-  claim @sealed == Guess.after(presses_of(@rounds))
-  // Each round was played against a guess made from the presses before it.
-  claim every i in 0..@rounds.size { @rounds[i].guess == Guess.after(presses_of(@rounds[..i])) }
+  // The guess for the next press has already been made, from that and the presses so far.
+  claim @sealed == Guess.after(@memory, presses_of(@rounds))
+  // Each round was played against a guess made from that and the presses before it.
+  claim every i in 0..@rounds.size {
+    @rounds[i].guess == Guess.after(@memory, presses_of(@rounds[..i]))
+  }
   claim every round in @rounds { round.press.was_caught == round.is_hit() }
 
-pub fn Game.new() -> Game { Game { rounds: [], sealed: Guess.after([]) } }
+pub fn Game.new(memory: Memory) -> Game {
+  claim result.memory == memory and result.rounds.is_empty()
+
+  Game { memory, rounds: [], sealed: Guess.after(memory, []) }
+}
 
 pub fn Game.is_over(self) -> Bool { @rounds.size == round_count }
 
 // Plays a round against the sealed guess, and then seals the next.
 pub fn Game.play(edit self, wait_ms: Size) {
+  claim identical(@memory, old @memory)
   claim if old @rounds.size == 40 {
     identical(self, old self)
   } else {
@@ -45,12 +60,32 @@ pub fn Game.play(edit self, wait_ms: Size) {
   if @is_over() { return }
   was_caught = classify(wait_ms) == @sealed.wait
   @rounds.push(Round { guess: @sealed, press: Press { wait_ms, was_caught } })
-  @sealed = Guess.after(presses_of(@rounds))
+  @sealed = Guess.after(@memory, presses_of(@rounds))
 }
 
-// The box can't cheat. If two games began with the same waits, it made the same guess in the next
-// round of both, however the players went on.
+// What there is to remember of a finished game. It has nothing of the games that this one drew on.
+pub fn Game.as_past(self) -> PastGame {
+  proved require @rounds.size == 40
+  claim result.presses == presses_of(@rounds)
+  claim every one: Predictor {
+    result.right[Int(one)] == one.right(@memory, presses_of(@rounds))
+  }
+
+  claim result.points == chase.total_points(@rounds)
+  claim result.times_caught() == @rounds.count(round => round.is_hit())
+
+  presses = presses_of(@rounds)
+  PastGame {
+    presses,
+    right: Predictor.all.map(one => one.right(@memory, presses)),
+    points: chase.total_points(@rounds),
+  }
+}
+
+// The box can't cheat. If two games began with the same memory and the same waits, it made the same
+// guess in the next round of both, however the players went on.
 pub proof fn never_peeks(one: Game, other: Game, shared: Size) {
+  require one.memory == other.memory
   require shared < one.rounds.size and shared < other.rounds.size
   require every i in 0..shared { one.rounds[i].press.wait_ms == other.rounds[i].press.wait_ms }
   claim every i in 0..=shared { one.rounds[i].guess == other.rounds[i].guess }

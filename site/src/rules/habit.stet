@@ -60,6 +60,12 @@ pub fn Habit.evidence(self, presses: [Press]) -> Evidence {
   evidence
 }
 
+pub fn Evidence.plus(self, other: Evidence) -> Evidence {
+  claim result.chances == @chances + other.chances and result.kept == @kept + other.kept
+
+  Evidence { chances: @chances + other.chances, kept: @kept + other.kept }
+}
+
 // Doing something once isn't a habit, and nor is doing it half the time.
 pub fn Evidence.is_convincing(self) -> Bool {
   claim result == (@kept >= 2 and @kept > @chances - @kept)

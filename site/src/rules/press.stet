@@ -1,4 +1,4 @@
-// All that the box ever learns about the player is a list of presses.
+// All that the box ever learns about the player in a game is a list of presses.
 
 pub const long_wait_ms = 1000
 

@@ -2,6 +2,7 @@
 import random
 import ./game { Game }
 import ./habit { Habit }
+import ./memory { Memory }
 import ./press { Press, Wait }
 
 pub fn waits_ms(morse: Str) -> List<Size> {
@@ -15,13 +16,32 @@ pub fn presses(morse: Str) -> List<Press> {
 
 pub fn run(cue: Str, next: Wait) -> Habit { :run(waits_ms(cue).map(press.classify), next) }
 
-pub fn played(waits: [Size]) -> Game {
-  var sample = Game()
+pub fn played(waits: [Size], memory: Memory = Memory()) -> Game {
+  var sample = Game(memory)
   for wait_ms in waits { sample.play(wait_ms) }
   sample
 }
 
-pub fn game_of(morse: Str) -> Game { played(waits_ms(morse)) }
+pub fn game_of(morse: Str, memory: Memory = Memory()) -> Game { played(waits_ms(morse), memory) }
+
+pub const all_long = "-".repeat(40)
+pub const all_short = ".".repeat(40)
+pub const zigzag = ".-".repeat(20)
+
+// A stranger is never caught in this.
+pub const memorized = "--..-.--...--.--...-.---.--..-....----.-"
+
+// What the box remembers once a stranger has played these games in turn.
+pub fn memory_of(games: [Str]) -> Memory {
+  var kept = Memory()
+  for morse in games {
+    game = game_of(morse, kept)
+    if game.rounds.size != 40 { panic("a sample game has forty waits") }
+    kept.add(game.as_past())
+  }
+
+  kept
+}
 
 // Forty waits in one rhythm and then another, with a few slips, so that only some habits last.
 pub fn drawn_morse(seed: u32) -> Text {

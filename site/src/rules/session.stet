@@ -2,6 +2,7 @@
 // timers to fall out of step, and a slow screen can't change a score. Times are in milliseconds.
 import ./chase { ms_per_point }
 import ./game { Game }
+import ./memory { Memory }
 
 // The first press has no wait before it to guess, so it only wakes the box, and isn't a round.
 const waking_ms = 1200
@@ -20,7 +21,7 @@ pub type Session { pub readonly game: Game, pressed_at: Size? }
 pub fn Session.new() -> Session {
   claim every now: Size { result.phase(now) == :asleep }
 
-  Session { game: Game(), pressed_at: none }
+  Session { game: Game(Memory()), pressed_at: none }
 }
 
 // How long the latest press keeps the switch on.

@@ -48,7 +48,7 @@ pub fn Pose.new(session: Session, phase: Phase) -> Pose {
 
 // What the page says while the player waits, as in "which has 6 of 10 right".
 spec fn shown_record(game: Game) -> (Int, Int) {
-  (game.sealed.predictor.record(presses_of(game.rounds)), game.rounds.size)
+  (game.sealed.predictor.right(game.memory, presses_of(game.rounds)), game.rounds.size)
 }
 
 // The moving parts don't give the sealed guess away. Two boxes that show the same record move
