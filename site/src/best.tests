@@ -12,6 +12,7 @@ test "the best score outlasts a reload, and a worse game in another tab" {
   expect open_tab("/").texts(css(".best")).is_empty()
   first = open_finished(all_long)
   expect first.texts(css(".best")) == ["A new best: 685 points!"]
+  first.store(:local, "games", none)  // So the next game is a stranger's too.
   second = open_finished(".".repeat(40))
   expect second.texts(css(".best")) == ["Your best is 685 points."]
   first.reload()
@@ -22,6 +23,7 @@ test "a report doesn't take the credit for a better game in another tab" {
   set_time_limit(120s)
   first = open_finished(".".repeat(40))
   expect first.texts(css(".best")) == ["A new best: 447 points!"]
+  first.store(:local, "games", none)  // So the next game is a stranger's too.
   second = open_finished(all_long)
   expect second.texts(css(".best")) == ["A new best: 685 points!"]
   expect first.texts(css(".best")) == ["Your best is 685 points."]

@@ -1,5 +1,6 @@
 // The state of the game on the page.
 import ./best
+import ./remembered
 import ./rules/session { Session }
 import ./sound
 
@@ -45,9 +46,12 @@ task animate {
 // It takes the event's own time, since a busy page may not hear of a press until well after that.
 pub fn press(time_stamp: F64) {
   pressed_at = whole_ms(time_stamp)
-  if not @session.press(pressed_at) { return }
+  if not @session.press(pressed_at, remembered.games) { return }
   @now = max(@now, pressed_at)
-  if @session.game.is_over() { best.record(@session.game) }
+  if @session.game.is_over() {
+    best.record(@session.game)
+    remembered.add(@session.game)
+  }
 
   sound.switch_on()
   round = @rounds.last() else return

@@ -1,4 +1,5 @@
 // Helpers that play the page as a person would.
+import json
 import test_tabs { BrowserTab, css, open_blank_tab, wait }
 import ./rules/samples
 
@@ -17,11 +18,22 @@ pub fn open_muted() -> BrowserTab {
   tab
 }
 
-// A page whose first wait has just begun.
-pub fn open_awake() -> BrowserTab {
+// A page whose box remembers these games, as if they had been played in turn.
+pub fn open_remembering(games: [Str]) -> BrowserTab {
   tab = open_muted()
+  tab.store(:local, "games", json.encode(samples.memory_of(games)))
+  tab
+}
+
+// Returns just as the first wait begins.
+pub fn wake(tab: BrowserTab) {
   tab.press("space")
   wait(1200ms)
+}
+
+pub fn open_awake() -> BrowserTab {
+  tab = open_muted()
+  wake(tab)
   tab
 }
 
@@ -59,9 +71,13 @@ pub fn open_finished(morse: Str) -> BrowserTab {
 }
 
 // Here "." is just 500 ms and "-" is 1,500 ms, so the score is exact too.
-pub fn open_finished_exactly(morse: Str) -> BrowserTab {
-  tab = open_awake()
+pub fn finish_exactly(tab: BrowserTab, morse: Str) {
   play_exactly(tab, samples.waits_ms(morse))
   wait(2s)
+}
+
+pub fn open_finished_exactly(morse: Str) -> BrowserTab {
+  tab = open_awake()
+  finish_exactly(tab, morse)
   tab
 }

@@ -37,7 +37,9 @@ pub view Stage() {
       <Scene session={play.session} phase={play.phase}/>
     </button>
     if not play.is_open {
-      <p class="remark">{temper.remark(play.phase, play.rounds)}</p>
+      <p class="remark">
+        {temper.remark(play.phase, play.rounds, play.session.game.memory.is_empty())}
+      </p>
     }
     <p class="sr-only" role="status">{announcement()}</p>
   </div>

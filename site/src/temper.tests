@@ -8,6 +8,6 @@ test "the box gloats for a moment after a hit, and is startled by a miss" {
 }
 
 test "the streaks that it mentions are real" {
-  expect remark(:on(0), game_of("-----").rounds) == "That’s 3 in a row."
-  expect remark(:on(0), game_of("--..").rounds) == "4 in a row? Who are you?"
+  expect remark(:on(0), game_of("-----").rounds, true) == "That’s 3 in a row."
+  expect remark(:on(0), game_of("--..").rounds, true) == "4 in a row? Who are you?"
 }

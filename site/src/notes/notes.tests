@@ -71,7 +71,7 @@ test "the report waits for round forty, and a player who presses on doesn't lose
   expect tab.count(css(".seal")) == 0
 }
 
-test "playing again starts with a box that knows nothing" {
+test "playing again starts a new game, with a box that remembers the last" {
   set_time_limit(120s)
   tab = open_finished("-".repeat(40))
   tab.click("Play again")
@@ -79,7 +79,7 @@ test "playing again starts with a box that knows nothing" {
   tab.press("space")
   wait(1200ms)
   play(tab, "-")
-  expect tab.count(role(:img, "Round 1: guessed short, was long")) == 1
+  expect tab.count(role(:img, "Round 1: guessed long, was long")) == 1
 }
 
 test "the lid opens on the three worst habits" {

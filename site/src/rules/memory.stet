@@ -1,4 +1,5 @@
 // What the box knows of a player from their earlier games.
+import json { Json }
 import ./habit { Evidence, Habit }
 import ./predictor { Predictor }
 import ./press { Press }
@@ -13,10 +14,13 @@ type Points = Int where 400 <= it <= 8000
 pub data PastGame { presses: List<Press>, right: List<RightAnswers>, points: Points }
   where presses.size == 40 and right.size == 6
 
+PastGame is Json
+
 pub fn PastGame.times_caught(self) -> Int { @presses.count(press => press.was_caught) }
 
 // The oldest game is first.
 pub type Memory { pub readonly games: List<PastGame> } where games.size <= 3
+pub Memory is Json
 
 pub fn Memory.new() -> Memory { Memory { games: [] } }
 

@@ -55,7 +55,7 @@ pub fn Session.phase(self, now: Size) -> Phase {
 }
 
 // Returns false if the press did nothing, because the switch is already on or the game is over.
-pub fn Session.press(edit self, now: Size) -> Bool {
+pub fn Session.press(edit self, now: Size, remembered: Memory) -> Bool {
   claim never panics
   claim terminates
   claim result == (old @phase(now) is :asleep | :waiting(_))
@@ -70,11 +70,14 @@ pub fn Session.press(edit self, now: Size) -> Bool {
       and @game.rounds[played].guess == old @game.sealed
       and @game.rounds[played].press.wait_ms == waited_ms
   } else {
-    identical(@game, old @game)
+    identical(@game.rounds, old @game.rounds)
   }
 
+  // A game draws on what was remembered at the press that woke the box, and on nothing later.
+  claim @game.memory == if old @phase(now) == :asleep { remembered } else { old @game.memory }
+
   match @phase(now) {
-    :asleep => {}
+    :asleep => @game = Game(remembered)
     :waiting(waited_ms) => @game.play(waited_ms)
     :on(_) | :ending(_) | :open => return false
   }

@@ -1,10 +1,12 @@
+import ../rules/memory { Memory }
+
 // A session that has just been pressed for the last of these waits.
 fn after_waits(waits_ms: [Int]) -> Session {
   var session = Session(), now = 0
-  _ = session.press(now)
+  _ = session.press(now, Memory())
   for wait_ms in waits_ms {
     now += session.on_ms() + wait_ms
-    _ = session.press(now)
+    _ = session.press(now, Memory())
   }
 
   session
