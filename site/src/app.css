@@ -36,6 +36,10 @@ dd small { color: var(--faint); font-size: 1rem; font-weight: 400 }
 /* This has room for the instructions or the tape, so that the box doesn't move when it's woken. */
 .desk { display: flex; flex-direction: column; align-items: center; gap: 0.4rem; width: 100%; min-height: 7.5rem }
 
+/* The remembered games need more, and the box gives some up. */
+.remembers .desk { min-height: 11.5rem }
+.remembers { --stage-margin: 23.5rem }
+
 .instructions {
   display: grid;
   grid-auto-flow: column;
@@ -58,6 +62,7 @@ dd small { color: var(--faint); font-size: 1rem; font-weight: 400 }
 
 @media (max-width: 54rem) {
   .desk { min-height: 14.5rem }
+  .remembers .desk { min-height: 24rem }
   .instructions { grid-auto-flow: row; max-width: 28rem; padding-inline: 0.75rem; font-size: 0.95rem }
   .instructions b { display: inline; font-size: 1.1rem }
 }
@@ -84,4 +89,5 @@ dd small { color: var(--faint); font-size: 1rem; font-weight: 400 }
   .room { padding-block: 0.25rem }
   .game { display: grid; grid-template-columns: repeat(2, minmax(0, 1fr)); align-content: center; row-gap: 0 }
   .game > :global(.stage) { grid-area: 1 / 1 / 3 }
+  .remembers .game { align-content: start; align-items: start }
 }

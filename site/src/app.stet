@@ -3,6 +3,8 @@ import ./best
 import ./notes/notes { Notes }
 import ./notes/share { CopyResult }
 import ./play
+import ./recollection { Recollection }
+import ./remembered
 import ./rules/game { round_count }
 import ./rules/report
 import ./stage { Stage }
@@ -10,9 +12,12 @@ import ./tape { Tape }
 import ./toolbar { Toolbar }
 
 view Page() {
+  live memory = if play.phase == :asleep { remembered.games } else { play.session.game.memory }
+
   <main
     class="room dark"
     class.open={play.is_open}
+    class.remembers={not @memory.is_empty()}
     on.keydown={if event.key == " " and event.target_is_self { stage.press_key(event) }}
   >
     <header>
@@ -25,6 +30,7 @@ view Page() {
       <div class="desk">
         if play.phase == :asleep {
           <Instructions/>
+          <Recollection/>
           <BestScore is_new={false}/>
         } else {
           <Tape game={play.session.game}/>

@@ -1,7 +1,7 @@
 .stage {
   position: relative;
   container-type: inline-size;
-  width: min(100%, max(24rem, (100dvh - 20rem) * 1.42));
+  width: min(100%, max(24rem, (100dvh - var(--stage-margin, 20rem)) * 1.42));
 }
 
 /* The open lid and the cards stand above the top of the picture. */

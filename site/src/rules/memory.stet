@@ -20,7 +20,7 @@ pub fn PastGame.times_caught(self) -> Int { @presses.count(press => press.was_ca
 
 // The oldest game is first.
 pub type Memory { pub readonly games: List<PastGame> } where games.size <= 3
-pub Memory is Json
+pub Memory is Json { is_saved = true }
 
 pub fn Memory.new() -> Memory { Memory { games: [] } }
 
