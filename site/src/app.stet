@@ -2,6 +2,7 @@ import widgets/toasts
 import ./best
 import ./notes/notes { Notes }
 import ./notes/share { CopyResult }
+import ./notes/wording
 import ./play
 import ./recollection { Recollection }
 import ./remembered
@@ -41,7 +42,7 @@ view Page() {
     if play.is_open {
       <Notes game={play.session.game}>
         <button class="primary" on.click={play.start_over()}>"Play again"</button>
-        <CopyResult rounds={play.rounds}/>
+        <CopyResult game={play.session.game}/>
         <BestScore is_new={best.is_new}/>
       </Notes>
     }
@@ -84,6 +85,7 @@ view Following() {
     "Following its best predictor, "
     <b>{@leader.title}</b>
     ", which has {@right} of {play.rounds.size} right."
+    if wording.came_in(@leader, play.session.game.memory) is some(words) { " {words}" }
   </p>
 }
 

@@ -81,3 +81,10 @@ pub fn open_finished_exactly(morse: Str) -> BrowserTab {
   finish_exactly(tab, morse)
   tab
 }
+
+pub fn open_finished_after(games: [Str], morse: Str) -> BrowserTab {
+  tab = open_remembering(games)
+  wake(tab)
+  finish_exactly(tab, morse)
+  tab
+}

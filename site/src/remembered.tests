@@ -4,7 +4,7 @@ import ./player {
   finish_exactly, open_awake, open_finished_exactly, open_muted, open_remembering, play_exactly,
   scoreboard, wake,
 }
-import ./rules/samples { all_long, all_short, memorized, memory_of }
+import ./rules/samples { all_long, all_short, memorized, memory_of, zigzag }
 
 with test_tabs
 
@@ -12,6 +12,10 @@ with test_tabs
 fn saved_scores(tab: BrowserTab) -> List<(Int, Int)> {
   text = tab.stored(:local, "games") else return []
   json.decode<Memory>(text).games.map(past => (Int(past.points), past.times_caught()))
+}
+
+fn mentions_the_past(tab: BrowserTab) -> Bool {
+  tab.has_text(css(".notes"), "earlier games") or tab.has_text(css(".notes"), "Came in")
 }
 
 // What the box says as it's woken.
@@ -174,6 +178,7 @@ test "games that another tab forgets are used to the end of this one, and don't 
   second = open_finished_exactly(all_long)
   finish_exactly(first, all_long)
   expect scoreboard(first)[2] == "38" and saved_scores(first) == [(685, 38), (685, 38)]
+  expect not mentions_the_past(first)
 
   first.click("Play again")
   wake(first)
@@ -181,6 +186,10 @@ test "games that another tab forgets are used to the end of this one, and don't 
   second.click("Forget me")
   finish_exactly(first, all_long)
   expect scoreboard(first)[2] == "40" and saved_scores(first) == [(400, 40)]
+  expect mentions_the_past(first)
+  expect first.texts(css("tbody i")) == List.filled(6, "Came in with 76 of 80.")
+  first.click("Copy result")
+  expect first.copied()?.contains("I scored 400. It remembered 2 of my games.\n") == true
 }
 
 test "Forget me works on a full device" {
@@ -208,4 +217,19 @@ test "a tab whose save failed doesn't bring back what another tab has forgotten"
   wake(tab)
   finish_exactly(tab, all_short)
   expect saved_scores(tab) == [(447, 40)]
+}
+
+test "five games in a row draw on the last three at most" {
+  set_time_limit(120s)
+  tab = open_finished_exactly(all_long)
+  for points in ["781", "497", "497", "400"] {
+    tab.click("Play again")
+    if points == "400" {
+      expect saved_scores(tab) == [(781, 36), (497, 39), (497, 39)]
+    }
+
+    wake(tab)
+    finish_exactly(tab, zigzag)
+    expect scoreboard(tab)[1] == points
+  }
 }

@@ -1,28 +1,28 @@
 // The list of habits in the report. Between them, its lines account for every round.
 import ../rules/game { Round, presses_of }
 import ../rules/habit { Habit }
+import ../rules/memory { Memory }
 import ../rules/report { Finding }
 import ./wording
 
 const tick_spacing = 10
 
-pub view Habits(rounds: List<Round>) {
+pub view Habits(rounds: List<Round>, memory: Memory) {
   <ol>
-    for i, finding in report.findings(rounds) key i { <Line finding={finding} rounds={rounds}/> }
+    for i, finding in report.findings(rounds) key i {
+      <Line finding={finding} rounds={rounds} memory={memory}/>
+    }
   </ol>
   <p class="total">"In all" <Hits hits={report.total_hits(rounds)} bets={rounds.size}/></p>
 }
 
-view Line(finding: Finding, rounds: List<Round>) {
+view Line(finding: Finding, rounds: List<Round>, memory: Memory) {
   <li class="finding">
     <div>
       if finding.habit is some(found) {
         evidence = found.evidence(presses_of(rounds))
         <h4>{wording.sentence(found)}</h4>
-        <p class="evidence">
-          "You did that {evidence.kept} times out of {evidence.chances}"
-          if evidence.is_convincing() { "." } else { ", so it didn’t hold over the whole game." }
-        </p>
+        <p class="evidence">{wording.how_often(evidence, memory.evidence(found))}</p>
       } else {
         <h4>"Blind guesses"</h4>
         <p class="evidence">"With no habit to go on, it guesses short."</p>

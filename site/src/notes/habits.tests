@@ -1,7 +1,7 @@
 // Checks what the report says of each habit as a player would, from its heading and their waits.
 import test_tabs { css, in_row }
-import ../player { open_finished_exactly }
-import ../rules/samples { drawn_morse, game_of }
+import ../player { open_finished_after, open_finished_exactly }
+import ../rules/samples { drawn_morse, game_of, memory_of }
 
 with test_tabs
 
@@ -26,16 +26,45 @@ fn is_kept(response: Str, earlier: [Round], round: Round) -> Bool {
   }
 }
 
+// How many times the habit was kept, and how many times its cue came up.
+fn recount(cue: Str, response: Str, rounds: [Round]) -> (Int, Int) {
+  cued = List.filled_by(40, i => i).filter(i => is_cued(cue, rounds[..i]))
+  (cued.count(i => is_kept(response, rounds[..i], rounds[i])), cued.size)
+}
+
 test "all that's said of a habit is true of the whole game" {
   set_time_limit(120s)
   morse = drawn_morse(u32(each(0..40)))
   (tab, rounds) = (open_finished_exactly(morse), game_of(morse).rounds)
   for heading in tab.texts(css(".finding h4")) {
     (cue, some(response)) = heading.cut_text(", ") else continue
-    cued = List.filled_by(40, i => i).filter(i => is_cued(cue, rounds[..i]))
-    kept = cued.count(i => is_kept(response, rounds[..i], rounds[i]))
-    ending = if 2 * kept <= cued.size { ", so it didn’t hold over the whole game." } else { "." }
+    (kept, chances) = recount(cue, response, rounds)
+    ending = if 2 * kept <= chances { ", so it didn’t hold over the whole game." } else { "." }
     expect tab.texts(in_row(heading, css(".evidence")))
-      == ["You did that {kept} times out of {cued.size}{ending}"]
+      == ["You did that {kept} times out of {chances}{ending}"]
+  }
+}
+
+test "all that's said of a habit's past is true of the three remembered games" {
+  set_time_limit(120s)
+  first_seed = 4 * each(0..5)
+  morses = List.filled_by(4, i => drawn_morse(u32(first_seed + i)))
+  earlier = List.filled_by(3, i => morses[i][..])
+  games = List.filled_by(4, i => game_of(morses[i], memory_of(earlier[..i])).rounds)
+  tab = open_finished_after(earlier, morses[3])
+  for heading in tab.texts(css(".finding h4")) {
+    (cue, some(response)) = heading.cut_text(", ") else continue
+    counts = games.map(rounds => recount(cue, response, rounds))
+    (kept, chances) = counts[3]
+    (past_kept, past_chances) = (counts[..3].sum(one => one.0), counts[..3].sum(one => one.1))
+    var expected = "You did that {kept} {if kept == 1 { "time" } else { "times" }} out of {chances}"
+    expected.add(
+      if kept <= chances - kept { ", so it didn’t hold over the whole game." } else { "." }
+    )
+    if past_chances > 0 {
+      expected.add(" In earlier games, {past_kept} out of {past_chances}.")
+    }
+
+    expect tab.texts(in_row(heading, css(".evidence"))) == [expected]
   }
 }

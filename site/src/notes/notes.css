@@ -24,6 +24,7 @@
 @media (max-width: 30rem) {
   .notes :global(th), .notes :global(td) { min-width: 0; padding-inline: 0; font-size: 0.9rem; line-height: 1.3 }
   .notes :global(thead th), .notes :global(tbody small) { font-size: 0.8rem }
+  .notes :global(tbody i) { display: block; text-wrap: balance }
   .notes :global(.table-sort) { gap: 0.1rem; margin-inline: 0; padding-inline: 0.25rem 0 }
 }
 

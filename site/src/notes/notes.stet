@@ -24,13 +24,11 @@ pub view Notes(game: Game, children: view()) {
       <p class="explanation">
         "Each strip is your forty rounds. The tall marks are where the box bet on that habit, and the solid ones are where it betrayed you."
       </p>
-      <Habits rounds={game.rounds}/>
+      <Habits rounds={game.rounds} memory={game.memory}/>
     </section>
     <section>
       <h3>"How it guessed"</h3>
-      <p class="explanation">
-        "Six predictors each made a guess before every press. The box followed whichever had been right most often so far, and sealed that guess before you moved."
-      </p>
+      <p class="explanation">{wording.how_it_guessed(game.memory)}</p>
       <Standings game={game}/>
     </section>
   </article>

@@ -1,7 +1,9 @@
 import test_tabs { BrowserTab, css, in_row, role, wait }
 import ../player {
-  open_awake, open_finished, open_finished_exactly, play, sample_game, scoreboard, switch,
+  open_awake, open_finished, open_finished_after, open_finished_exactly, play, sample_game,
+  scoreboard, switch,
 }
+import ../rules/samples { all_long, all_short, zigzag }
 
 with test_tabs
 
@@ -131,4 +133,39 @@ test "a player who ends on eighteen short waits isn't told that they shook that 
   expect tab.texts(in_row("When it catches you, you repeat yourself.", css(".evidence")))
     == ["You did that 32 times out of 34."]
   expect not tab.has_text(css(".notes"), "shook")
+}
+
+test "the report counts this game alone, and says what came from the earlier one" {
+  set_time_limit(120s)
+  tab = open_finished_after([all_long], all_long)
+  expect tab.texts(css(".finding")) == [
+    "Given the choice, you go long. You did that 40 times out of 40. In earlier games, 40 out of 40. 40 hits in 40 bets",
+  ]
+  expect tab.texts(css("tbody tr > :nth-child(2)")) == List.filled(6, "40")
+  expect tab.texts(css("tbody i")) == List.filled(6, "Came in with 38 of 40.")
+  expect tab.has_text(css(".explanation"), "counting what it came in with from earlier games")
+  tab.click("Copy result")
+  expect tab.copied()?.lines().first()
+    == "The Box That Knows You caught me in 40 of 40 rounds. I scored 400. It remembered 1 of my games."
+}
+
+test "a habit from an earlier game may not hold, and a new one has no past" {
+  set_time_limit(120s)
+  tab = open_finished_after([all_short], all_long)
+  expect scoreboard(tab) == ["40 / 40", "930", "36"]
+  expect tab.texts(css(".finding")) == [
+    "After long, you go long. You did that 39 times out of 39. 36 hits in 36 bets",
+    "Given the choice, you go short. You did that 0 times out of 40, so it didn’t hold over the whole game. In earlier games, 40 out of 40. 0 hits in 4 bets",
+  ]
+}
+
+test "a habit that was kept once out of once did hold" {
+  set_time_limit(120s)
+  tab = open_finished_after([zigzag], "." + all_long[1..])
+  expect scoreboard(tab) == ["40 / 40", "910", "36"]
+  expect tab.texts(css(".finding")).has(
+    "After short, you go long. You did that 1 time out of 1. In earlier games, 20 out of 20. 1 hit in 1 bet"
+  )
+  expect tab.texts(css(".finding h4")).last() == "Blind guesses"
+  expect marked_rounds(tab, tab.count(css(".finding")), ".bet").first() == 1
 }

@@ -2,13 +2,18 @@
 import icons { Icon }
 import widgets/toasts
 import ../rules/chase
-import ../rules/game { Round }
+import ../rules/game { Game }
 import ../rules/report
 
-fn result_text(rounds: [Round]) -> Text {
+fn result_text(game: Game) -> Text {
+  rounds = game.rounds
   var text =
     "The Box That Knows You caught me in {report.total_hits(rounds)} of {rounds.size} rounds."
   text.add(" I scored {chase.total_points(rounds).with_commas()}.")
+  if not game.memory.is_empty() {
+    text.add(" It remembered {game.memory.games.size} of my games.")
+  }
+
   for i, round in rounds {
     if i % 10 == 0 { text.add("\n") }
     text.add(if round.is_hit() { "👈" } else { "💡" })
@@ -17,11 +22,11 @@ fn result_text(rounds: [Round]) -> Text {
   text
 }
 
-pub view CopyResult(rounds: List<Round>) {
+pub view CopyResult(game: Game) {
   action copy_result() {
     skip if running
 
-    if await Clipboard.write(result_text(rounds)) {
+    if await Clipboard.write(result_text(game)) {
       toasts.show("Copied. See if a friend can do better.", kind: :success)
     } else {
       toasts.show("This browser wouldn’t copy it.", kind: :error)

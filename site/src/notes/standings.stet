@@ -4,8 +4,9 @@ import extra/data_table
 import ../rules/game { Game, presses_of }
 import ../rules/predictor { Predictor }
 import ../rules/report
+import ./wording
 
-data Standing { title: Text, method: Text, right: Int, followed: Int, hits: Int }
+data Standing { title: Text, method: Text, came_in: Text?, right: Int, followed: Int, hits: Int }
 Standing is fields.Fields
 
 table method(predictor: Predictor) -> Str {
@@ -22,6 +23,7 @@ fn standing(predictor: Predictor, game: Game) -> Standing {
   Standing {
     title: predictor.title,
     method: method(predictor),
+    came_in: wording.came_in(predictor, game.memory),
     right: predictor.right(game.memory, presses_of(game.rounds)),
     followed: tally.bets,
     hits: tally.hits,
@@ -41,7 +43,11 @@ pub view Standings(game: Game) {
   <data_table.Table table={@table} label="Predictors" cards={false}>
     view cell(row, field) {
       if field == "title" {
-        <div><b>{row.title}</b><div class="muted"><small>{row.method}</small></div></div>
+        <div>
+          <b>{row.title}</b>
+          <div class="muted"><small>{row.method}</small></div>
+          if row.came_in is some(words) { <div class="muted"><small><i>{words}</i></small></div> }
+        </div>
       } else {
         "{@table.cell_text(row, field)}"
       }

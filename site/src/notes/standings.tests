@@ -1,5 +1,6 @@
-import test_tabs { BrowserTab, css }
-import ../player { open_finished_exactly, sample_game }
+import test_tabs { BrowserTab, css, in_row }
+import ../player { open_finished_after, open_finished_exactly, sample_game }
+import ../rules/samples { all_long, zigzag }
 
 with test_tabs
 
@@ -41,4 +42,16 @@ test "the predictors are one table that fits the screen, down to a small phone's
   tab.click(css("thead button", text: "Followed"))
   expect tab.texts(css("tbody tr > :nth-child(3)")) == ["0", "0", "0", "0", "15", "25"]
   expect_one_table(tab, 340)
+}
+
+test "it's still one table on a small phone, with what each predictor came in with" {
+  set_time_limit(120s)
+  tab = open_finished_after([all_long, zigzag, zigzag, zigzag], zigzag)
+  tab.set_reduced_motion(true)
+  tab.resize(340, 640)
+  expect_one_table(tab, 340)
+  expect not tab.overflows_horizontally(css(".room"))
+  expect tab.texts(in_row("Two back", css("th, td")))
+    == ["Two back What follows your last two Came in with 115 of 120.", "40", "40", "40"]
+  expect tab.texts(in_row("Favorite", css("i"))) == ["Came in with 60 of 120."]
 }

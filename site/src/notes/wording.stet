@@ -1,7 +1,9 @@
 // The report's sentences.
 import ../rules/game { round_count }
-import ../rules/habit { Habit }
+import ../rules/habit { Evidence, Habit }
 import ../rules/luck
+import ../rules/memory { Memory }
+import ../rules/predictor { Predictor }
 
 pub table verdict(hits: Int) -> Str {
   0..=13  => "You know the box."
@@ -37,4 +39,30 @@ pub fn clauses(habit: Habit) -> (Text, Text) {
 pub fn sentence(habit: Habit) -> Text {
   (cue, response) = clauses(habit)
   "{cue} {response}."
+}
+
+// The box may have bet on a habit for its past alone, so keeping it once out of once is no lapse.
+pub fn how_often(now: Evidence, earlier: Evidence) -> Text {
+  var text = "You did that {now.kept.with_noun("time", "times")} out of {now.chances}"
+  text.add(
+    if 2 * now.kept > now.chances { "." } else { ", so it didn’t hold over the whole game." }
+  )
+  if earlier.chances > 0 {
+    text.add(" In earlier games, {earlier.kept} out of {earlier.chances}.")
+  }
+
+  text
+}
+
+pub fn came_in(predictor: Predictor, memory: Memory) -> Text? {
+  if memory.is_empty() { return none }
+  "Came in with {memory.right(predictor)} of {memory.round_count()}."
+}
+
+pub fn how_it_guessed(memory: Memory) -> Str {
+  if memory.is_empty() {
+    "Six predictors each made a guess before every press. The box followed whichever had been right most often so far, and sealed that guess before you moved."
+  } else {
+    "Six predictors each made a guess before every press. The box followed whichever had been right most often so far, counting what it came in with from earlier games, and sealed that guess before you moved. The columns count this game alone."
+  }
 }

@@ -13,6 +13,11 @@ test "a fourth game pushes out the first, and the rest keep the scores that they
   expect kept.round_count() == 120
 }
 
+test "a stranger's game is remembered with the score that it has always had" {
+  expect [all_long, all_short, zigzag].flat_map(morse => scores(memory_of([morse])))
+    == [(685, 38), (447, 40), (737, 37)]
+}
+
 test "a memorized list only works once" {
   expect scores(memory_of([memorized, memorized])) == [(7750, 0), (1628, 27)]
 }
