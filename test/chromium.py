@@ -64,18 +64,22 @@ class PageTest(unittest.TestCase):
                 return message["result"]
 
     def evaluate(self, script):
-        reply = self.call("Runtime.evaluate", expression=script, returnByValue=True)
+        options = {"returnByValue": True, "awaitPromise": True}
+        reply = self.call("Runtime.evaluate", expression=script, **options)
         self.assertNotIn("exceptionDetails", reply)
         return reply["result"].get("value")
 
     def read(self, selector, name="textContent"):
         return self.evaluate(f"[...document.querySelectorAll({selector!r})].map(e => e.{name})")
 
-    def wait_for(self, selector):
+    def wait_until(self, condition):
         deadline = time.monotonic() + 30
-        while not self.read(selector):
-            self.assertLess(time.monotonic(), deadline, f"Nothing matches {selector}")
+        while not self.evaluate(condition):
+            self.assertLess(time.monotonic(), deadline, f"This never came true: {condition}")
             time.sleep(0.02)
+
+    def wait_for(self, selector):
+        self.wait_until(f"!!document.querySelector({selector!r})")
 
     def open(self, first_script=""):
         added = self.call("Page.addScriptToEvaluateOnNewDocument", source=first_script)

@@ -13,12 +13,16 @@ import ./tape { Tape }
 import ./toolbar { Toolbar }
 
 view Page() {
-  live memory = if play.phase == :asleep { remembered.games } else { play.session.game.memory }
+  live is_stranger = if play.phase == :asleep {
+    remembered.games.is_empty()
+  } else {
+    play.session.game.memory.is_empty()
+  }
 
   <main
     class="room dark"
     class.open={play.is_open}
-    class.remembers={not @memory.is_empty()}
+    class.remembers={not @is_stranger}
     on.keydown={if event.key == " " and event.target_is_self { stage.press_key(event) }}
   >
     <header>
