@@ -8,9 +8,13 @@ import ./recollection { Recollection }
 import ./remembered
 import ./rules/game { round_count }
 import ./rules/report
+import ./rules/session { Session }
 import ./stage { Stage }
 import ./tape { Tape }
 import ./toolbar { Toolbar }
+
+// A press that does nothing, such as one after the fortieth, never has the game remembered again.
+claim before remembered.add(_) { Session.press returned true }
 
 view Page() {
   live is_stranger = if play.phase == :asleep {

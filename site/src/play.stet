@@ -48,9 +48,10 @@ pub fn press(time_stamp: F64) {
   pressed_at = whole_ms(time_stamp)
   if not @session.press(pressed_at, remembered.games) { return }
   @now = max(@now, pressed_at)
-  if @session.game.is_over() {
-    best.record(@session.game)
-    remembered.add(@session.game)
+  game = @session.game
+  if game.is_over() {
+    best.record(game)
+    remembered.add(game)
   }
 
   sound.switch_on()

@@ -31,6 +31,7 @@ pub type Game {
   claim @rounds.size <= 40
   // The guess for the next press has already been made, from that and the presses so far.
   claim @sealed == Guess.after(@memory, presses_of(@rounds))
+  claim Guess.after(@memory, presses_of(@rounds)) returns _
   // Each round was played against a guess made from that and the presses before it.
   claim every i in 0..@rounds.size {
     @rounds[i].guess == Guess.after(@memory, presses_of(@rounds[..i]))

@@ -60,3 +60,6 @@ pub fn Memory.evidence(self, sought: Habit) -> Evidence {
   for past in @games { total = total.plus(sought.evidence(past.presses)) }
   total
 }
+
+// What's saved is read back just as it was.
+pub proof fn reads_back(kept: Memory) { claim json.try_decode<Memory>(json.encode(kept)) == kept }

@@ -73,6 +73,9 @@ pub fn Session.press(edit self, now: Size, remembered: Memory) -> Bool {
     identical(@game.rounds, old @game.rounds)
   }
 
+  // Of all the presses that do something, only the fortieth round's leaves a finished game.
+  claim if result and @game.rounds.size == 40 { old @game.rounds.size == 39 }
+
   // A game draws on what was remembered at the press that woke the box, and on nothing later.
   claim @game.memory == if old @phase(now) == :asleep { remembered } else { old @game.memory }
 

@@ -46,9 +46,12 @@ pub fn Pose.new(session: Session, phase: Phase) -> Pose {
   }
 }
 
-// What the page says while the player waits, as in "which has 6 of 10 right".
-spec fn shown_record(game: Game) -> (Int, Int) {
-  (game.sealed.predictor.right(game.memory, presses_of(game.rounds)), game.rounds.size)
+// What the page says while the player waits, as in "which has 6 of 10 right. Came in with 38 of
+// 40."
+spec fn shown_record(game: Game) -> (Int, Int, Int, Int) {
+  (followed, memory) = (game.sealed.predictor, game.memory)
+  right = followed.right(memory, presses_of(game.rounds))
+  (right, game.rounds.size, memory.right(followed), memory.round_count())
 }
 
 // The moving parts don't give the sealed guess away. Two boxes that show the same record move
