@@ -64,8 +64,7 @@ class PageTest(unittest.TestCase):
                 return message["result"]
 
     def evaluate(self, script):
-        options = {"returnByValue": True, "awaitPromise": True}
-        reply = self.call("Runtime.evaluate", expression=script, **options)
+        reply = self.call("Runtime.evaluate", expression=script, returnByValue=True)
         self.assertNotIn("exceptionDetails", reply)
         return reply["result"].get("value")
 

@@ -1,32 +1,14 @@
 #!/usr/bin/env -S python3 -B
 """A page test's clock stands still while the page works, and its pages aren't cached for Back."""
-import statistics
 import unittest
 
 from chromium import PageTest
 
-# Plays a whole game at once, by dating each press ahead. It gives the milliseconds that the page
-# took to answer each, which includes drawing its mark on the tape.
-PLAY = """(async morse => {
-    const switchOn = async timeStamp => {
-        const press = new KeyboardEvent('keydown', { key: ' ', bubbles: true, cancelable: true })
-        Object.defineProperty(press, 'timeStamp', { value: timeStamp })
-        document.querySelector('#switch').dispatchEvent(press)
-        await new Promise(resolve => setTimeout(resolve))
-    }
-
-    let offAt = Math.round(performance.now()) + 1200
-    await switchOn(offAt - 1200)
-    const lags = []
-    for (const mark of morse) {
-        const [pressedAt, began] = [offAt + (mark == '.' ? 500 : 1500), performance.now()]
-        await switchOn(pressedAt)
-        if (document.querySelectorAll('.played').length != lags.length + 1) throw Error('no mark')
-        lags.push(performance.now() - began)
-        offAt = pressedAt + 10 * document.querySelector('.outcome').textContent.split('+')[1]
-    }
-
-    return lags
+# A press can be dated ahead, so that a game needn't take its minute.
+PRESS = """(timeStamp => {
+    const press = new KeyboardEvent('keydown', { key: ' ', bubbles: true, cancelable: true })
+    Object.defineProperty(press, 'timeStamp', { value: timeStamp })
+    document.querySelector('#switch').dispatchEvent(press)
 })"""
 
 # This has few habits, so the predictors have to try the most.
@@ -34,9 +16,25 @@ MEMORIZED = "--..-.--...--.--...-.---.--..-....----.-"
 
 
 class Memory(PageTest):
+    def busy_ms(self):
+        metrics = self.call("Performance.getMetrics")["metrics"]
+        return next(1000 * one["value"] for one in metrics if one["name"] == "TaskDuration")
+
     def play_at_once(self, morse):
+        """Returns the milliseconds of processor time that the page took to answer each press."""
         self.open("localStorage.muted = true")
-        return self.evaluate(f"{PLAY}({morse!r})")
+        self.call("Performance.enable", timeDomain="threadTicks")
+        woken_at = self.evaluate("Math.round(performance.now())")
+        self.evaluate(f"{PRESS}({woken_at})")
+        off_at, lags = woken_at + 1200, []
+        for number, mark in enumerate(morse, 1):
+            pressed_at, before = off_at + (500 if mark == "." else 1500), self.busy_ms()
+            self.evaluate(f"{PRESS}({pressed_at})")
+            self.wait_for(f".played[aria-label^='Round {number}:']")
+            lags.append(self.busy_ms() - before)
+            off_at = pressed_at + 10 * int(self.read(".outcome")[0].split("+")[1])
+        self.call("Performance.disable")
+        return lags
 
     def test_presses_are_answered_at_once_with_a_full_memory(self):
         for start in range(3):
@@ -46,7 +44,7 @@ class Memory(PageTest):
 
         # The last rounds take the most work. A tenth of a second is where lag starts to show.
         lags = self.play_at_once(MEMORIZED[::-1])
-        self.assertLess(statistics.median(lags[-9:]), 100, lags)
+        self.assertLess(max(lags[-10:]), 100, lags)
 
     def test_a_page_brought_back_by_the_back_button_knows_what_was_forgotten(self):
         self.play_at_once(MEMORIZED)
