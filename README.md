@@ -32,39 +32,44 @@ The page is HTML and SVG, written in Stet. Stet's pages are experimental, and th
 - **Each predictor comes in with its right answers** from those games, as they were scored at the time. Its lead there, of right answers over wrong, gives the finger a head start of 0 to 3. The line that names the followed predictor still appears after the first round.
 - **The report counts this game alone.** What comes from earlier games is said separately, as "Came in with 38 of 40" or "In earlier games, 22 out of 26".
 - **"Forget me" erases the games at once,** without asking. Your best score and muting stay.
-- **If any of what's kept can't be read, you're a stranger.** If a game can't be saved, play goes on.
+- **If any of what's kept can't be read, you're a stranger.** If a game can't be saved, play goes on, and that game isn't remembered.
 
-It has limits. The box takes everyone at one browser for the same player. After "Forget me", a memorized list of waits works again.
+It has limits. The box takes everyone at one browser for the same player. After "Forget me", a memorized list of waits works again. And a browser that's killed can lose its last minute of saves, whether that was a game or a "Forget me".
 
 ## What's proved
 
 These hold for every game.
 
-- **The box commits first.** Each round is judged against the guess that was sealed before its press, and earlier rounds never change. Two games that begin with the same waits get the same next guess, whatever comes after. (`rules/game.stet`)
+- **The box commits first.** Each round is judged against the guess that was sealed before its press, and earlier rounds never change. Two games that begin with the same memory and the same waits get the same next guess, whatever comes after. (`rules/game.stet`)
 - **A press is recorded as it happened.** A press during a wait adds exactly one round, which has the time since the switch went off and the guess already sealed, and leaves the earlier rounds alone. Any other press plays no round. A game has at most forty, and ends only after the fortieth. (`rules/session.stet`)
-- **It follows the best record.** Each guess is the prediction of a predictor whose record so far no other beats, and a tie goes to the simplest. The guess is put down to that predictor's habit, and is blind, and short, only if that predictor has none. (`rules/guess.stet`)
-- **The habits are real.** A predictor bets only on the kind of habit that it's named for, or on a shorter run. The habit's cue has just come, and it has been kept at least twice and more often than not. If there's any such habit, the predictor finds one and predicts by it, even when it isn't being followed. The "11 times out of 13" figures are exact. (`rules/predictor.stet`, `rules/habit.stet`)
+- **A game keeps the memory that it was woken with.** No later press changes it, whatever is saved by then. (`rules/session.stet`)
+- **A game is remembered as it was played,** with its forty presses, its points, its times caught and each predictor's right answers. Only a finished game is put forward, and only by a press that did something, which for a finished game is its fortieth. Adding it keeps the two latest games before it and no others, and the saved text reads back the same. Writing that text to the browser, and erasing it, are only tested. (`rules/game.stet`, `rules/memory.stet`, `remembered.stet`, `app.stet`)
+- **It follows the best record.** Each guess is the prediction of a predictor whose record so far no other beats, and a tie goes to the simplest. A record is what it came in with, plus its right answers in this game. The guess is put down to that predictor's habit, and is blind, and short, only if that predictor has none. (`rules/guess.stet`)
+- **The habits are real.** A predictor bets only on the kind of habit that it's named for, or on a shorter run. The habit's cue has just come, and it has been kept at least twice and more often than not, adding up this game and each remembered one. If there's any such habit, the predictor finds one and predicts by it, even when it isn't being followed. The "11 times out of 13" figures are exact. (`rules/predictor.stet`, `rules/habit.stet`)
 - **The report's counts match the rounds.** The bets and hits for each habit, for the blind guesses and for each predictor are exactly those of the rounds played. The habits and the blind guesses add up to all the rounds and all the hits. Just the habits that were bet on are listed, once each, with the most hits first and the blind guesses last. (`rules/report.stet`)
 - **The habits that are picked for the cards did betray you,** each at least once and just as often as its count says. They're the report's first lines, three at most, and no habit with a hit is left out while there's room. None is picked only if no habit betrayed you. Drawing them is only tested. (`rules/report.stet`)
-- **The finger is there waiting.** Once the predictor that's followed has been right three more times than wrong, a press of the guessed kind finds the finger at the switch and earns 10 points, unless it's over 100 ms sooner than expected. Working out when to expect it is only tested. (`rules/chase.stet`, `scene/pose.stet`)
-- **The finger doesn't give the guess away before it pounces.** In two games that show the same record, such as 6 of 10 right, the finger, the lid and the lever move identically until 350 ms before either box expects its press. That says nothing of a player who's expected sooner, for whom the pounce is under way as the wait begins. (`scene/pose.stet`)
+- **The finger's boldness** is the followed predictor's lead in this game plus its head start of 0 to 3, and is nothing in a stranger's first two rounds. Three more wrong than right in this game leaves it no boldness, whatever is remembered. (`rules/guess.stet`)
+- **The finger is there waiting.** Once the predictor that's followed has been right three more times than wrong in this game, counting its head start, a press of the guessed kind finds the finger at the switch and earns 10 points, unless it's over 100 ms sooner than expected. Working out when to expect it is only tested. (`rules/chase.stet`, `scene/pose.stet`)
+- **The finger doesn't give the guess away before it pounces.** In two games that show the same record, such as 6 of 10 right after coming in with 38 of 40, the finger, the lid and the lever move identically until 350 ms before either box expects its press. That says nothing of a player who's expected sooner, for whom the pounce is under way as the wait begins. (`scene/pose.stet`)
 - **A round is worth 10 to 30 points if you're caught.** If not, it's 100, and 25 more for each further escape in a row, up to 200. The switch stays on for a hundredth of a second a point, and the score climbs at that rate. It never falls, and whenever the switch is off, it's the sum of the rounds. (`rules/chase.stet`, `rules/session.stet`)
 - **Only a finished game is put forward for the best score.** (`best.stet`)
 - **The rules for pressing, scoring and tallying the bets never panic.** In particular, the panics that are written in `Predictor.predict` and `leader` can't be reached, so the proofs don't stop at them.
 
 ### Where the proofs stop
 
-- They're about the values that the page is given, and none says what it draws. Nor does one say that `play.stet` passes in the right time, or each press once.
+- They're about the values that the page is given, and none says what it draws. Nor does one say that `play.stet` passes in the right time or the saved games, or each press once.
 - A claim is about calls that return. The views, their handlers, the wording, the sound, the storage and the pose outside a wait aren't proved free of panics, and any index or sum there that isn't proved safe is checked at run time.
-- They take it that memory doesn't run out, and that some unproved code in Stet's library works. The one about the best score also rests on Stet's experimental model of a page.
+- They take it that memory doesn't run out, and that some unproved code in Stet's library works. Those about when a score or a game is put forward also rest on Stet's experimental model of a page.
 
 ## What's only tested
 
-- Which habit a predictor prefers when it has several, how bold the finger is, and when it expects the press. Whole games are compared with a plain model of the box, in `rules/model.tests`.
+- Which habit a predictor prefers when it has several, and when the finger expects the press. Whole games, a stranger's and five in a row, are compared with a plain model of the box, in `rules/model.tests`.
 - The finger's path to the switch, what a catch earns while it's on its way, how long the box takes to wake, and the comparison with a coin.
 - That the face, the remarks and the tape don't give the sealed guess away.
 - That each key, click or tap counts once, at the time when it was made, even on a busy page.
 - Keeping the best score, and that a report calls only its own score a new best. Page tests check that after every event.
+- Keeping and forgetting games: through a reload or the Back button, in two tabs at once, with damaged text and with full storage.
+- That a late press with a full memory takes under a tenth of a second of the processor's time. It was about 20 ms at most when this was written.
 - That the game goes on if the sound can't start.
 - All that the page shows. Page tests play whole games, and read back the scoreboard, the tape, the cards and the report. In forty drawn games, they count each habit again from its heading, and compare the cards with the report. They measure where the cards' marks and the table's cells are on the screen. They also try held keys, hammering, touch, a hidden tab, starting over, full storage, a phone's screen and a high-contrast theme.
 
@@ -78,8 +83,9 @@ It's all in site/src. The scripts in test/ drive the built site in Chromium, for
 |-|-|
 | `rules/` | The game, with no vars or views. Start at `game.stet`. |
 | `play.stet` | The page's state, and its clock |
+| `remembered.stet`, `recollection.stet` | The games that are kept in the browser, and their place on the start screen |
 | `app.stet`, `stage.stet`, `tape.stet` | The page, the button that the box is, and the tape of rounds |
 | `scene/` | The drawing of the box |
 | `notes/` | The closing report |
 
-It uses Stet's look, data_table, icons, toasts and tooltips. It leaves out widgets/shortcuts, since the only keys are those that press the switch's button, and widgets/dialog, since the report has to sit beside the open box and not cover it.
+It uses Stet's look, data_table, icons, toasts and tooltips. It leaves out widgets/shortcuts, since the only keys are those that press the switch's button, and widgets/dialog, since the report has to sit beside the open box and not cover it. The remembered games are a short list and not a data_table, since there are three at most and their order is fixed.
