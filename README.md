@@ -1,6 +1,6 @@
 # The Box That Knows You
 
-A little box wants only to be switched off. Tap it or press Space to switch it on, and you earn points until its finger comes out to undo that. Before each press, it guesses whether your wait will be short (under a second) or long. If it's right, you get 10 to 30 points, depending on how far the finger had crept. If you fool it, you get 100, rising to 200 for a streak. After forty rounds, the lid opens on the habits that it found, and how often each betrayed you. It remembers your last three games, and uses them against you.
+A little box wants only to be switched off. Tap it or press Space to switch it on, and you earn points until its finger comes out to undo that. Before each press, it guesses whether your wait will be short (under a second) or long. If it's right, you get 10 to 30 points, depending on how far the finger had crept. If you fool it, you get 100, rising to 200 for a streak. After forty rounds, the lid opens on the habits that it found, and how often each betrayed you. It remembers your last three games, and uses them against you. You can open their notes again from the start screen.
 
 The page is HTML and SVG, written in Stet. Stet's pages are experimental, and this one has been tried only in Chromium. It keeps those games, your best score and whether it's muted in the browser.
 
@@ -19,7 +19,7 @@ The page is HTML and SVG, written in Stet. Stet's pages are experimental, and th
 - **The finger has a tell.** It lurks in the same way whatever the guess, and pounces about a third of a second before it expects you. For a stranger, it stays in for two rounds. It comes further out the more its predictor's right answers outnumber its wrong ones, even on a blind guess. If you stall to read the pounce, it learns to come later, but still gives you that third of a second.
 - **The pounce can be read,** so a quick player can see it and take the other wait. Watching the finger is a fair skill, and it limits itself, since a box that keeps losing stops coming out. The finger stays in until the press whenever the best predictor has been right no more often than wrong in this game, once its head start is added.
 - **Nothing is random,** so with the same games remembered, the same waits always meet the same guesses.
-- **Start over doesn't ask, and a reload drops the game or its report.** Neither can be brought back, though a finished game is still remembered.
+- **Start over doesn't ask, and a reload drops the game or closes its report.** An unfinished game can't be brought back. A finished one can be opened for as long as it's remembered.
 - **The report judges a habit by the whole game,** and not by how it ended. Only one that was kept no more than half the time in this game "didn’t hold over the whole game".
 - **Only a habit that betrayed you gets a card.** There are three at most, in the report's order, and each gives its habit and its count as the report does. A cue is drawn as it was played, oldest on the left, then an arrow and the wait that follows. Blind guesses get no card. If no habit betrayed you, one card says "I’ve got nothing on you."
 - **The predictors' table stays a table on a phone.** Down to 340 pixels wide, it has one row of headings and one row for each predictor, and doesn't scroll sideways.
@@ -35,6 +35,14 @@ The page is HTML and SVG, written in Stet. Stet's pages are experimental, and th
 - **If any of what's kept can't be read, you're a stranger.** If a game can't be saved, play goes on, and that game isn't remembered.
 
 It has limits. The box takes everyone at one browser for the same player. After "Forget me", a memorized list of waits works again. And a browser that's killed can lose its last minute of saves, whether that was a game or a "Forget me".
+
+## Opening a remembered game
+
+- **Each game in the start screen's list is a button,** for a click, a tap, Space or Enter. It opens the lid at once, with its usual sound, on the closing screen that the game ended with. "Copy result" copies that game's result.
+- **The notes say what they said at the time,** even about earlier games that have since been pushed out or forgotten. For that, a game is kept with the totals that its report quotes from them, and never with their presses. Those totals play no part in a later game, and "Forget me" erases them with the rest.
+- **Looking changes nothing:** not what the box remembers, your best score or your next game. The box isn't woken, the switch does nothing, and the best score is never called new.
+- **"Back" takes the place of "Play again".** It returns to the start screen, where Space wakes the box, and so do "Start over" and a reload. Until then the notes stay open, whatever another tab does.
+- **A game that was remembered before notes were kept doesn't open.** It still counts, and is listed as plain text.
 
 ## What's proved
 
