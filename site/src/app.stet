@@ -47,10 +47,10 @@ view Page() {
         }
       </div>
     </div>
-    if play.is_open {
-      <Notes game={play.session.game}>
+    if play.transcript is some(transcript) {
+      <Notes game={transcript}>
         <button class="primary" on.click={play.start_over()}>"Play again"</button>
-        <CopyResult game={play.session.game}/>
+        <CopyResult game={transcript}/>
         <BestScore is_new={best.is_new}/>
       </Notes>
     }
@@ -87,13 +87,14 @@ view Instructions() {
 
 view Following() {
   live leader = play.session.game.sealed.predictor
-  live right = @leader.right(play.session.game.memory, game.presses_of(play.rounds))
+  live memory = play.session.game.memory
+  live right = @leader.right(@memory, game.presses_of(play.rounds))
 
   <p class="following">
     "Following its best predictor, "
     <b>{@leader.title}</b>
     ", which has {@right} of {play.rounds.size} right."
-    if wording.came_in(@leader, play.session.game.memory) is some(words) { " {words}" }
+    if wording.came_in(@memory.right(@leader), @memory.games.size) is some(words) { " {words}" }
   </p>
 }
 

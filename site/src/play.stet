@@ -17,6 +17,7 @@ pub live rounds = @session.game.rounds
 pub live score = @session.score(@now)
 pub live is_on = @phase is :on(_)
 pub live is_open = @phase == :open
+pub live transcript = if @is_open { @session.transcript() } else { none }
 
 // A report that announces a new best is announcing its own score.
 tested claim if @is_open and best.is_new { best.points == @score }

@@ -1,33 +1,35 @@
 // The list of habits in the report. Between them, its lines account for every round.
 import ../rules/game { Round, presses_of }
 import ../rules/habit { Habit }
-import ../rules/memory { Memory }
 import ../rules/report { Finding }
+import ../rules/transcript { Transcript }
 import ./wording
 
 const tick_spacing = 10
 
-pub view Habits(rounds: List<Round>, memory: Memory) {
+pub view Habits(game: Transcript) {
   <ol>
-    for i, finding in report.findings(rounds) key i {
-      <Line finding={finding} rounds={rounds} memory={memory}/>
+    for i, finding in report.findings(game.rounds) key i {
+      <Line finding={finding} game={game}/>
     }
   </ol>
-  <p class="total">"In all" <Hits hits={report.total_hits(rounds)} bets={rounds.size}/></p>
+  <p class="total">
+    "In all" <Hits hits={report.total_hits(game.rounds)} bets={game.rounds.size}/>
+  </p>
 }
 
-view Line(finding: Finding, rounds: List<Round>, memory: Memory) {
+view Line(finding: Finding, game: Transcript) {
   <li class="finding">
     <div>
       if finding.habit is some(found) {
-        evidence = found.evidence(presses_of(rounds))
+        evidence = found.evidence(presses_of(game.rounds))
         <h4>{wording.sentence(found)}</h4>
-        <p class="evidence">{wording.how_often(evidence, memory.evidence(found))}</p>
+        <p class="evidence">{wording.how_often(evidence, game.precedent(found))}</p>
       } else {
         <h4>"Blind guesses"</h4>
         <p class="evidence">"With no habit to go on, it guesses short."</p>
       }
-      <Strip habit={finding.habit} rounds={rounds}/>
+      <Strip habit={finding.habit} rounds={game.rounds}/>
     </div>
     <Hits hits={finding.tally.hits} bets={finding.tally.bets}/>
   </li>

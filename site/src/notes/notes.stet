@@ -1,12 +1,12 @@
 // The closing report, on a sheet of the box's notepaper.
-import ../rules/game { Game }
 import ../rules/report
+import ../rules/transcript { Transcript }
 import ./habits { Habits }
 import ./standings { Standings }
 import ./wording
 
 // Its children are the buttons that go under the verdict.
-pub view Notes(game: Game, children: view()) {
+pub view Notes(game: Transcript, children: view()) {
   live hits = report.total_hits(game.rounds)
 
   <article class="notes light" aria-label="The box’s notes">
@@ -24,11 +24,11 @@ pub view Notes(game: Game, children: view()) {
       <p class="explanation">
         "Each strip is your forty rounds. The tall marks are where the box bet on that habit, and the solid ones are where it betrayed you."
       </p>
-      <Habits rounds={game.rounds} memory={game.memory}/>
+      <Habits game={game}/>
     </section>
     <section>
       <h3>"How it guessed"</h3>
-      <p class="explanation">{wording.how_it_guessed(game.memory)}</p>
+      <p class="explanation">{wording.how_it_guessed(game.earlier_games)}</p>
       <Standings game={game}/>
     </section>
   </article>

@@ -2,17 +2,15 @@
 import icons { Icon }
 import widgets/toasts
 import ../rules/chase
-import ../rules/game { Game }
 import ../rules/report
+import ../rules/transcript { Transcript }
 
-fn result_text(game: Game) -> Text {
+fn result_text(game: Transcript) -> Text {
   rounds = game.rounds
   var text =
     "The Box That Knows You caught me in {report.total_hits(rounds)} of {rounds.size} rounds."
   text.add(" I scored {chase.total_points(rounds).with_commas()}.")
-  if not game.memory.is_empty() {
-    text.add(" It remembered {game.memory.games.size} of my games.")
-  }
+  if game.earlier_games > 0 { text.add(" It remembered {game.earlier_games} of my games.") }
 
   for i, round in rounds {
     if i % 10 == 0 { text.add("\n") }
@@ -22,7 +20,7 @@ fn result_text(game: Game) -> Text {
   text
 }
 
-pub view CopyResult(game: Game) {
+pub view CopyResult(game: Transcript) {
   action copy_result() {
     skip if running
 

@@ -1,9 +1,9 @@
 // The report's table of predictors.
 import fields
 import extra/data_table
-import ../rules/game { Game, presses_of }
 import ../rules/predictor { Predictor }
 import ../rules/report
+import ../rules/transcript { Transcript }
 import ./wording
 
 data Standing { title: Text, method: Text, came_in: Text?, right: Int, followed: Int, hits: Int }
@@ -18,19 +18,20 @@ table method(predictor: Predictor) -> Str {
   :nerves     => "How you take winning and losing"
 }
 
-fn standing(predictor: Predictor, game: Game) -> Standing {
+fn standing(predictor: Predictor, game: Transcript) -> Standing {
   tally = report.tally_of(predictor, game.rounds)
+  record = game.record(predictor)
   Standing {
     title: predictor.title,
     method: method(predictor),
-    came_in: wording.came_in(predictor, game.memory),
-    right: predictor.right(game.memory, presses_of(game.rounds)),
+    came_in: wording.came_in(record.came_in, game.earlier_games),
+    right: record.right,
     followed: tally.bets,
     hits: tally.hits,
   }
 }
 
-pub view Standings(game: Game) {
+pub view Standings(game: Transcript) {
   live rows = Predictor.all.map(one => standing(one, game))
   live columns = [
     data_table.column("title", "Predictor", sortable: false, cell_class: "wrap"),

@@ -2,8 +2,6 @@
 import ../rules/game { round_count }
 import ../rules/habit { Evidence, Habit }
 import ../rules/luck
-import ../rules/memory { Memory }
-import ../rules/predictor { Predictor }
 
 pub table verdict(hits: Int) -> Str {
   0..=13  => "You know the box."
@@ -54,13 +52,13 @@ pub fn how_often(now: Evidence, earlier: Evidence) -> Text {
   text
 }
 
-pub fn came_in(predictor: Predictor, memory: Memory) -> Text? {
-  if memory.is_empty() { return none }
-  "Came in with {memory.right(predictor)} of {memory.round_count()}."
+pub fn came_in(right: Int, earlier_games: Int) -> Text? {
+  if earlier_games == 0 { return none }
+  "Came in with {right} of {earlier_games * round_count}."
 }
 
-pub fn how_it_guessed(memory: Memory) -> Str {
-  if memory.is_empty() {
+pub fn how_it_guessed(earlier_games: Int) -> Str {
+  if earlier_games == 0 {
     "Six predictors each made a guess before every press. The box followed whichever had been right most often so far, and sealed that guess before you moved."
   } else {
     "Six predictors each made a guess before every press. The box followed whichever had been right most often so far, counting what it came in with from earlier games, and sealed that guess before you moved. The columns count this game alone."

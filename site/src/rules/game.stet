@@ -1,9 +1,11 @@
 // A game of forty rounds. Only this file can change one, so its claims hold whatever the page does.
 import ./chase
 import ./guess { Guess }
+import ./habit { Evidence, Habit }
 import ./memory { Memory, PastGame }
 import ./predictor { Predictor }
 import ./press { Press, classify }
+import ./transcript { Record, Transcript }
 
 pub const round_count = 40
 
@@ -62,6 +64,33 @@ pub fn Game.play(edit self, wait_ms: Size) {
   was_caught = classify(wait_ms) == @sealed.wait
   @rounds.push(Round { guess: @sealed, press: Press { wait_ms, was_caught } })
   @sealed = Guess.after(@memory, presses_of(@rounds))
+}
+
+pub fn Game.transcript(self) -> Transcript {
+  proved require @rounds.size == 40
+  claim result.rounds == @rounds and result.earlier_games == @memory.games.size
+  claim every one: Predictor {
+    result.record(one).came_in == @memory.right(one)
+      and result.record(one).right == one.right(@memory, presses_of(@rounds))
+  }
+
+  claim every round in @rounds {
+    if round.guess.habit is some(bet) { result.precedents.get(bet) == @memory.evidence(bet) }
+  }
+
+  var precedents = Map<Habit, Evidence>()
+  for round in @rounds {
+    bet = round.guess.habit else continue
+    if not precedents.has(bet) { precedents[bet] = @memory.evidence(bet) }
+  }
+
+  presses = presses_of(@rounds)
+  records = Predictor.all.map(one => Record {
+    came_in: @memory.right(one),
+    right: one.right(@memory, presses),
+  })
+
+  Transcript { rounds: @rounds, records, earlier_games: @memory.games.size, precedents }
 }
 
 // What there is to remember of a finished game. It has nothing of the games that this one drew on.

@@ -6,7 +6,7 @@ import ./press { Press }
 
 const most_games = 3
 
-type RightAnswers = Int where 0 <= it <= 40
+pub type RightAnswers = Int where 0 <= it <= 40
 type Points = Int where 400 <= it <= 8000
 
 // A finished game. Its scores depended on games that may since have gone, so they can't be worked

@@ -3,6 +3,7 @@
 import ./chase { ms_per_point }
 import ./game { Game }
 import ./memory { Memory }
+import ./transcript { Transcript }
 
 // The first press has no wait before it to guess, so it only wakes the box, and isn't a round.
 const waking_ms = 1200
@@ -22,6 +23,11 @@ pub fn Session.new() -> Session {
   claim every now: Size { result.phase(now) == :asleep }
 
   Session { game: Game(Memory()), pressed_at: none }
+}
+
+// What the closing screen says, once there's a finished game to say it of.
+pub fn Session.transcript(self) -> Transcript? {
+  if @game.is_over() { @game.transcript() } else { none }
 }
 
 // How long the latest press keeps the switch on.

@@ -1,0 +1,29 @@
+// All that the closing screen says of a finished game.
+import ./game { Round }
+import ./habit { Evidence, Habit }
+import ./memory { RightAnswers }
+import ./predictor { Predictor }
+
+type GameCount = Int where 0 <= it <= 3
+
+// A predictor's right answers in the earlier games, and in this one.
+pub data Record { came_in: Int, right: RightAnswers }
+
+// Of the earlier games, it has only the totals that the report quotes, since they may be forgotten.
+// `records` is in the order of the predictors' table, and `precedents` has the earlier evidence for
+// each habit that was bet on.
+pub data Transcript {
+  rounds: List<Round>,
+  records: List<Record>,
+  earlier_games: GameCount,
+  precedents: Map<Habit, Evidence>,
+}
+  where rounds.size == 40
+    and records.size == 6
+    and rounds.all(round => round.guess.habit is not some(bet) or precedents.has(bet))
+
+pub fn Transcript.record(self, predictor: Predictor) -> Record { @records[Int(predictor)] }
+
+pub fn Transcript.precedent(self, bet: Habit) -> Evidence {
+  @precedents.get(bet) else panic("the report lists only habits that were bet on")
+}
