@@ -122,6 +122,9 @@ test "if what's kept can't be read, the box meets a stranger" {
     good.replace(`"wait_ms":1500`, `"wait_ms":-1`),
     good.replace(`"wait_ms":1500`, `"wait_ms":1e300`),
     good.replace(`,{"wait_ms":1500,"was_caught":false}`, ""),
+    good.replace(`"earlier_games":0`, `"earlier_games":4`),
+    good.replace(`"records":[{"came_in":0,"right":38},`, `"records":[`),
+    good.replace(`"long"]},"evidence"`, `"short"]},"evidence"`),
     good.replace(one_game, List.filled(4, one_game).join(",")),
   )
   tab = open_muted()

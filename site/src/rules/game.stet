@@ -1,15 +1,16 @@
 // A game of forty rounds. Only this file can change one, so its claims hold whatever the page does.
+import json { Json }
 import ./chase
 import ./guess { Guess }
-import ./habit { Evidence, Habit }
 import ./memory { Memory, PastGame }
 import ./predictor { Predictor }
 import ./press { Press, classify }
-import ./transcript { Record, Transcript }
+import ./transcript { Precedent, Record, Transcript }
 
 pub const round_count = 40
 
 pub data Round { guess: Guess, press: Press }
+Round is Json
 
 // Whether the box guessed right.
 pub fn Round.is_hit(self) -> Bool {
@@ -75,13 +76,21 @@ pub fn Game.transcript(self) -> Transcript {
   }
 
   claim every round in @rounds {
-    if round.guess.habit is some(bet) { result.precedents.get(bet) == @memory.evidence(bet) }
+    if round.guess.habit is some(bet) {
+      result.precedent(bet) returns _ and result.precedent(bet) == @memory.evidence(bet)
+    }
   }
 
-  var precedents = Map<Habit, Evidence>()
-  for round in @rounds {
+  var precedents = List<Precedent>()
+  for done, round in @rounds {
+    invariant every one in precedents { one.evidence == @memory.evidence(one.habit) }
+    invariant every earlier in @rounds[..done] {
+      if earlier.guess.habit is some(seen) { precedents.any(one => one.habit == seen) }
+    }
+
     bet = round.guess.habit else continue
-    if not precedents.has(bet) { precedents[bet] = @memory.evidence(bet) }
+    if precedents.any(one => one.habit == bet) { continue }
+    precedents.push(Precedent { habit: bet, evidence: @memory.evidence(bet) })
   }
 
   presses = presses_of(@rounds)
@@ -93,7 +102,7 @@ pub fn Game.transcript(self) -> Transcript {
   Transcript { rounds: @rounds, records, earlier_games: @memory.games.size, precedents }
 }
 
-// What there is to remember of a finished game. It has nothing of the games that this one drew on.
+// What there is to remember of a finished game. It has no presses of the games that it drew on.
 pub fn Game.as_past(self) -> PastGame {
   proved require @rounds.size == 40
   claim result.presses == presses_of(@rounds)
@@ -103,12 +112,14 @@ pub fn Game.as_past(self) -> PastGame {
 
   claim result.points == chase.total_points(@rounds)
   claim result.times_caught() == @rounds.count(round => round.is_hit())
+  claim result.transcript == @transcript()
 
-  presses = presses_of(@rounds)
+  transcript = @transcript()
   PastGame {
-    presses,
-    right: Predictor.all.map(one => one.right(@memory, presses)),
+    presses: presses_of(@rounds),
+    right: transcript.records.map(record => record.right),
     points: chase.total_points(@rounds),
+    transcript,
   }
 }
 

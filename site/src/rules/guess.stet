@@ -1,4 +1,5 @@
 // What the box commits to before a press.
+import json { Json }
 import ./habit { Habit }
 import ./memory { Memory }
 import ./predictor { Predictor, all_evidence, leader }
@@ -21,6 +22,8 @@ pub data Guess {
   confidence: Int,
   expected_ms: Size,
 }
+
+Guess is Json
 
 pub fn Guess.after(memory: Memory, earlier: [Press]) -> Guess {
   claim never panics

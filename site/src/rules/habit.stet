@@ -1,4 +1,5 @@
 // The habits that the box can find, and the evidence for each.
+import json { Json }
 import ./press { Press, Wait }
 
 pub type Habit =
@@ -6,6 +7,8 @@ pub type Habit =
   | run(cue: List<Wait>, next: Wait)
   // After being caught, or after getting away, the player changes their wait or keeps it.
   | reaction(was_caught: Bool, changes: Bool)
+
+Habit is Json
 
 // Whether these presses end with the habit's cue.
 spec fn is_cued(habit: Habit, earlier: [Press]) -> Bool {
@@ -43,6 +46,7 @@ pub fn last_waits(presses: [Press], count: Size) -> List<Wait> {
 
 // How many times a habit's cue came up, and how many of those times the player kept the habit.
 pub data Evidence { chances: Int = 0, kept: Int = 0 }
+Evidence is Json
 
 pub fn Habit.evidence(self, presses: [Press]) -> Evidence {
   claim result.chances

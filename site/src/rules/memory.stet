@@ -3,6 +3,7 @@ import json { Json }
 import ./habit { Evidence, Habit }
 import ./predictor { Predictor }
 import ./press { Press }
+import ./transcript { Transcript }
 
 const most_games = 3
 
@@ -11,8 +12,13 @@ type Points = Int where 400 <= it <= 8000
 
 // A finished game. Its scores depended on games that may since have gone, so they can't be worked
 // out again from its presses. `right` has a count for each predictor, in the order of their table.
-pub data PastGame { presses: List<Press>, right: List<RightAnswers>, points: Points }
-  where presses.size == 40 and right.size == 6
+pub data PastGame {
+  presses: List<Press>,
+  right: List<RightAnswers>,
+  points: Points,
+  // This is only for showing. It's none for a game that was saved before transcripts were kept.
+  transcript: Transcript? = none,
+} where presses.size == 40 and right.size == 6
 
 PastGame is Json
 

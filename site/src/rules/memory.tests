@@ -1,3 +1,4 @@
+import json
 import ./chase
 import ./samples { all_long, all_short, game_of, memorized, memory_of, played, run, zigzag }
 
@@ -53,4 +54,18 @@ test "the waits that say when to expect a press reach back, past a game with non
   kept.add(played([300; 40], kept).as_past())
   guess = game_of("-", kept).sealed
   expect guess.wait == :long and guess.expected_ms == 2500
+}
+
+test "a game that was saved with no transcript is still read, and counts for just as much" {
+  older = json.decode<Memory>(samples.saved_without_transcript())
+  expect scores(older) == [(685, 38)] and older.games[0].transcript is none
+  expect game_of(zigzag, older).rounds == game_of(zigzag, memory_of([all_long])).rounds
+}
+
+test "a saved game keeps its transcript after the games that it drew on have gone" {
+  kept = json.decode<Memory>(json.encode(memory_of([all_long, zigzag, zigzag, zigzag])))
+  oldest = kept.games[0].transcript else panic("it was saved with one")
+  expect oldest.rounds == game_of(zigzag, memory_of([all_long])).rounds
+  expect oldest.earlier_games == 1 and oldest.record(:favorite).came_in == 38
+  expect oldest.precedent(run("", :long)) == Evidence { chances: 40, kept: 40 }
 }

@@ -1,4 +1,5 @@
 // The box's predictors. Each looks for one kind of habit.
+import json { Json }
 import ./habit { Evidence, Habit }
 import ./memory { Memory }
 import ./press { Press, Wait }
@@ -12,6 +13,8 @@ pub table Predictor | reach: Size | title: Str {
   four_back         | 4           | "Four back"
   nerves            | 0           | "Nerves"
 }
+
+Predictor is Json
 
 // The kinds of habit that each predictor is named for. All of them can fall back on a shorter run.
 spec fn looks_for(predictor: Predictor, sought: Habit) -> Bool {

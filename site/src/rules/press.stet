@@ -4,6 +4,7 @@ import json { Json }
 pub const long_wait_ms = 1000
 
 pub type Wait = short | long
+Wait is Json
 
 pub fn Wait.opposite(self) -> Wait {
   if self == :short { :long } else { :short }

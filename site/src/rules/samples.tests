@@ -43,6 +43,12 @@ pub fn memory_of(games: [Str]) -> Memory {
   kept
 }
 
+// All that was saved of a stranger's all_long, before transcripts were kept.
+pub fn saved_without_transcript() -> Text {
+  each_press = List.filled_by(40, i => `{"wait_ms":1500,"was_caught":` + "{i >= 2}}")
+  `{"games":[{"presses":[` + each_press.join(",") + `],"right":[38,38,38,38,38,38],"points":685}]}`
+}
+
 // Forty waits in one rhythm and then another, with a few slips, so that only some habits last.
 pub fn drawn_morse(seed: u32) -> Text {
   var dice = random.new(seed), morse = ""

@@ -16,6 +16,8 @@ test "of an earlier game, it keeps the totals, and only for the habits that were
   second = transcript_of(all_long, [all_short])
   expect second.earlier_games == 1
   expect second.record(:one_back) == Record { came_in: 40, right: 37 }
-  expect second.precedents.keys() == [run("", :short), run("-", :long)]
-  expect second.precedents.values() == [Evidence { chances: 40, kept: 40 }, Evidence {}]
+  expect second.precedents == [
+    Precedent { habit: run("", :short), evidence: Evidence { chances: 40, kept: 40 } },
+    Precedent { habit: run("-", :long), evidence: Evidence {} },
+  ]
 }
