@@ -50,8 +50,8 @@ class Memory(PageTest):
         self.play_at_once(MEMORIZED)
         self.open("window.isFirst = true")
         self.call("Page.navigate", url=self.address + "?again")
-        self.wait_until("!window.isFirst && !!document.querySelector('.recollection button')")
-        self.evaluate("document.querySelector('.recollection button').click()")
+        self.wait_until("!window.isFirst && !!document.querySelector('.recollection > button')")
+        self.evaluate("document.querySelector('.recollection > button').click()")
         self.evaluate("history.back()")
         self.wait_until("location.search == '' && !!document.querySelector('#switch')")
         self.press_space()

@@ -20,7 +20,7 @@ view Page() {
   live is_stranger = if play.phase == :asleep {
     remembered.games.is_empty()
   } else {
-    play.session.game.memory.is_empty()
+    not play.is_looking_back and play.session.game.memory.is_empty()
   }
 
   <main
@@ -42,16 +42,18 @@ view Page() {
           <Recollection/>
           <BestScore is_new={false}/>
         } else {
-          <Tape game={play.session.game}/>
+          <Tape rounds={play.rounds}/>
           if 0 < play.rounds.size < round_count { <Following/> }
         }
       </div>
     </div>
     if play.transcript is some(transcript) {
       <Notes game={transcript}>
-        <button class="primary" on.click={play.start_over()}>"Play again"</button>
+        <button class="primary" on.click={play.start_over()}>
+          if play.is_looking_back { "Back" } else { "Play again" }
+        </button>
         <CopyResult game={transcript}/>
-        <BestScore is_new={best.is_new}/>
+        <BestScore is_new={play.is_new_best}/>
       </Notes>
     }
     <toasts.ToastList/>

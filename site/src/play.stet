@@ -2,6 +2,7 @@
 import ./best
 import ./remembered
 import ./rules/session { Session }
+import ./rules/transcript { Transcript }
 import ./sound
 
 // By this far into a wait, nothing is left moving.
@@ -13,14 +14,16 @@ pub var session = Session()
 var now: Size = 0
 
 pub live phase = @session.phase(@now)
-pub live rounds = @session.game.rounds
+pub live rounds = @session.rounds().list()
 pub live score = @session.score(@now)
 pub live is_on = @phase is :on(_)
 pub live is_open = @phase == :open
 pub live transcript = if @is_open { @session.transcript() } else { none }
+pub live is_looking_back = @session.reopened is not none
+pub live is_new_best = @is_open and best.is_new and not @is_looking_back
 
 // A report that announces a new best is announcing its own score.
-tested claim if @is_open and best.is_new { best.points == @score }
+tested claim if @is_new_best { best.points == @score }
 
 live is_moving = match @phase {
   :asleep | :open => false
@@ -58,6 +61,15 @@ pub fn press(time_stamp: F64) {
   sound.switch_on()
   round = @rounds.last() else return
   if round.is_hit() { sound.caught() } else { sound.chime(@session.on_ms()) }
+}
+
+// The session has its own copy of the transcript, so another tab can't change it or close it.
+pub fn look_at(past: Transcript) {
+  @session = Session.looking_at(past)
+  sound.lid_opens()
+
+  // That's where a game that has just ended leaves the focus, and it brings the box into view.
+  Window.focus("switch")
 }
 
 pub fn start_over() {

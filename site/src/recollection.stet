@@ -1,5 +1,8 @@
 // The part of the start screen that says which games the box remembers.
+import icons { Icon }
+import ./play
 import ./remembered
+import ./rules/memory { PastGame }
 
 pub view Recollection() {
   games = remembered.games.games
@@ -8,12 +11,9 @@ pub view Recollection() {
 
   <section class="recollection" aria-label="What the box remembers">
     <p>"It remembers your last {if games.size == 1 { "game" } else { "{games.size} games" }}."</p>
-    <ol class="light">
+    <ol>
       for i, past in games key i {
-        <li>
-          <b>"{past.points.with_commas()} points"</b>
-          " caught {past.times_caught().with_noun("time", "times")}"
-        </li>
+        <li><Entry past={past}/></li>
       }
     </ol>
     // The mouse never gives it the focus, or a Space meant for the switch could erase the games.
@@ -21,6 +21,27 @@ pub view Recollection() {
       "Forget me"
     </button>
   </section>
+}
+
+view Entry(past: PastGame) {
+  points = "{past.points.with_commas()} points"
+  caught = "caught {past.times_caught().with_noun("time", "times")}"
+
+  if past.transcript is some(transcript) {
+    // As with "Forget me", the mouse never gives it the focus.
+    <button
+      class="entry plain light"
+      aria-label="{points} {caught}. Open this game’s notes"
+      on.mousedown={event.prevent_default()}
+      on.click={play.look_at(transcript)}
+    >
+      <b>{points}</b>
+      " {caught}"
+      <Icon name={icons.chevron_right}/>
+    </button>
+  } else {
+    <div class="entry"><b>{points}</b> " {caught}"</div>
+  }
 }
 
 fn forget() {

@@ -1,6 +1,9 @@
-import test_tabs { BrowserTab, css }
-import ./player { open_muted, open_remembering, switch, wake }
-import ./rules/samples { all_long, memorized, zigzag }
+import test_tabs { BrowserTab, css, role, wait }
+import ./player {
+  finish_exactly, is_lit, open_finished_exactly, open_muted, open_remembering, scoreboard, switch,
+  wake,
+}
+import ./rules/samples { all_long, all_short, memorized, zigzag }
 
 with test_tabs
 
@@ -75,4 +78,139 @@ test "the box doesn't slide under a double click on Forget me" {
     expect (width, lines(tab).size, tab.is_visible(asleep)) == (width, 0, true)
     tab.close()
   }
+}
+
+// The button of a game in the list, counting from 1.
+fn listed(place: Int) -> Text { css(".recollection li:nth-child({place}) button") }
+
+fn habit_lines(tab: BrowserTab) -> List<Text> {
+  tab.texts(css(".finding h4, .finding .hits")).chunks(2).map(line => line.join(" "))
+}
+
+fn copied_result(tab: BrowserTab) -> Text {
+  tab.click("Copy result")
+  tab.copied() else panic("nothing was copied")
+}
+
+test "a game's notes open after a reload, the switch does nothing, and Back leaves all as it was" {
+  set_time_limit(240s)
+  tab = open_finished_exactly(all_long)
+  tab.reload()
+  saved = tab.stored(:local, "games")
+  tab.click(listed(1))
+  expect tab.count(css(".lid.thrown")) == 1 and scoreboard(tab) == ["40 / 40", "685", "38"]
+  expect tab.count(css(".cell.played")) == 40 and tab.count(css(".cell.hit")) == 38
+  expect tab.count(css(".strip:first-child .hit:nth-child(-n + 3)")) == 0
+  expect habit_lines(tab)
+    == ["Given the choice, you go long. 38 hits in 38 bets", "Blind guesses 0 hits in 2 bets"]
+  expect tab.texts(css(".betrayals")) == ["betrayed you 38×"]
+  expect tab.is_visible("Back") and not tab.is_visible("Play again")
+  expect tab.has_text(role(:status), "The lid is open.") and tab.is_disabled(switch)
+
+  opened = tab.screen()
+  for _ in 0..5 {
+    tab.press("space")
+    expect tab.screen() == opened and not is_lit(tab)
+    tab.finger_down(switch, 200, 200)
+    tab.finger_up()
+    expect tab.screen() == opened and not is_lit(tab)
+    wait(500ms)
+  }
+
+  tab.click("Back")
+  expect lines(tab) == ["It remembers your last game.", "685 points caught 38 times"]
+  expect scoreboard(tab) == ["0 / 40", "0", "0"]
+  expect tab.stored(:local, "games") == saved and tab.stored(:local, "best-points") == "685"
+  tab.press("space")
+  expect tab.is_visible("Oh. You again.")
+  wait(1200ms)
+  finish_exactly(tab, all_long)
+  expect scoreboard(tab) == ["40 / 40", "400", "40"] and tab.is_visible("Play again")
+}
+
+test "each game opens its own notes, and copies its own result" {
+  set_time_limit(120s)
+  tab = open_finished_exactly(all_short)
+  tab.click("Play again")
+  wake(tab)
+  finish_exactly(tab, all_long)
+  tab.click("Play again")
+  tab.click(listed(2))
+  expect scoreboard(tab) == ["40 / 40", "930", "36"]
+  expect habit_lines(tab) == [
+    "After long, you go long. 36 hits in 36 bets",
+    "Given the choice, you go short. 0 hits in 4 bets",
+  ]
+  expect copied_result(tab).contains("I scored 930. It remembered 1 of my games.\n")
+
+  tab.click("Back")
+  tab.click(listed(1))
+  expect scoreboard(tab) == ["40 / 40", "447", "40"]
+  expect habit_lines(tab)
+    == ["Given the choice, you go short. 38 hits in 38 bets", "Blind guesses 2 hits in 2 bets"]
+  expect copied_result(tab)
+    .starts_with("The Box That Knows You caught me in 40 of 40 rounds. I scored 447.\n")
+  expect tab.texts(css(".best")) == ["Your best is 930 points."]
+}
+
+test "a game that set the best score doesn't call it new when it's opened again" {
+  set_time_limit(120s)
+  tab = open_finished_exactly(memorized)
+  expect tab.texts(css(".best")) == ["A new best: 7,750 points!"]
+  tab.click("Play again")
+  tab.click(listed(1))
+  expect scoreboard(tab) == ["40 / 40", "7,750", "0"]
+  expect tab.texts(css(".habit-card")) == ["I’ve got nothing on you."]
+  expect tab.texts(css(".best")) == ["Your best is 7,750 points."]
+  tab.reload()
+  expect lines(tab) == ["It remembers your last game.", "7,750 points caught 0 times"]
+}
+
+test "the keyboard alone opens a game and comes back, and a screen reader is told what opens" {
+  set_time_limit(120s)
+  tab = open_finished_exactly(all_long)
+  tab.reload()
+  tab.press("tab")
+  expect tab.is_focused(role(:button, "685 points caught 38 times. Open this game’s notes"))
+  tab.press(each("space", "enter"))
+  expect tab.is_visible("Back") and not is_lit(tab)
+  tab.press("tab")
+  expect tab.is_focused("Back")
+  tab.press("enter")
+  expect tab.is_visible(asleep)
+  tab.press("space")
+  expect tab.is_visible("Oh. You again.")
+}
+
+test "a game opens with a tap on a small phone, and Forget me leaves none to open" {
+  set_time_limit(120s)
+  tab = open_remembering([all_long, zigzag])
+  tab.resize(340, 640)
+  wake(tab)
+  finish_exactly(tab, zigzag)
+  tab.click("Play again")
+  expect tab.texts(css(".recollection li button b")) == ["685 points", "781 points", "497 points"]
+  expect not tab.overflows_horizontally(css("html, .room, .desk, .recollection, li"))
+  tab.tap(listed(3))
+  expect scoreboard(tab) == ["40 / 40", "497", "39"]
+  expect tab.texts(css(".betrayals")) == ["betrayed you 19×", "betrayed you 19×", "betrayed you 1×"]
+  expect not tab.overflows_horizontally(css("html, .room, .tape, .notes"))
+  tab.click("Start over")
+  tab.click("Forget me")
+  expect lines(tab).is_empty() and tab.stored(:local, "games") is none
+}
+
+test "a game from before notes were kept is listed, but only the one after it is a button" {
+  set_time_limit(120s)
+  tab = open_muted()
+  tab.store(:local, "games", samples.saved_without_transcript())
+  wake(tab)
+  finish_exactly(tab, all_long)
+  tab.reload()
+  expect lines(tab)[1..] == ["685 points caught 38 times", "400 points caught 40 times"]
+  expect tab.count(listed(1)) == 0
+  tab.click(css(".recollection li:first-child"))
+  expect tab.is_visible(asleep)
+  tab.click(listed(2))
+  expect tab.texts(css("tbody i")) == List.filled(6, "Came in with 38 of 40.")
 }

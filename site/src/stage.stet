@@ -1,5 +1,6 @@
 // The picture of the box, which is all one button.
 import ./play
+import ./rules/game { round_count }
 import ./scene/scene { Scene }
 import ./temper
 
@@ -26,7 +27,7 @@ pub view Stage() {
       id="switch"
       class="plain"
       aria-label="Flip the switch on"
-      aria-disabled={play.session.game.is_over()}
+      aria-disabled={play.rounds.size == round_count}
       autofocus
       on.pointerdown={if event.button == 0 { play.press(event.time_stamp) }}
       on.pointerup={@released_at = event.time_stamp}

@@ -1,20 +1,20 @@
 // The paper tape, on which the box prints each guess under a seal that the next press breaks.
 import ./mark { Mark }
-import ./rules/game { Game, Round, round_count }
+import ./rules/game { Round, round_count }
 
 // The tape is in two strips, so that it can fold on a narrow screen.
 const strip_length = round_count / 2
 
-pub view Tape(game: Game) {
+pub view Tape(rounds: List<Round>) {
   <section class="tape" aria-label="The rounds">
     <div class="strips light">
       for start in [0, strip_length] {
         <div class="strip">
           <div class="labels" aria-hidden="true"><span>"Box"</span><span>"You"</span></div>
           for index in start..start + strip_length {
-            if game.rounds.get(index) is some(round) {
+            if rounds.get(index) is some(round) {
               <Played round={round} number={index + 1}/>
-            } else if index == game.rounds.size {
+            } else if index == rounds.size {
               <div class="cell" role="img" aria-label="Round {index + 1}: the guess is sealed">
                 <span class="seal"></span>
               </div>
@@ -25,7 +25,7 @@ pub view Tape(game: Game) {
         </div>
       }
     </div>
-    <Legend has_seal={not game.is_over()}/>
+    <Legend has_seal={rounds.size < round_count}/>
   </section>
 }
 

@@ -1,7 +1,7 @@
 // A game as it passes in time. Everything follows from when the last press was, so there are no
 // timers to fall out of step, and a slow screen can't change a score. Times are in milliseconds.
 import ./chase { ms_per_point }
-import ./game { Game }
+import ./game { Game, Round }
 import ./memory { Memory }
 import ./transcript { Transcript }
 
@@ -16,18 +16,39 @@ pub type Phase =
   | ending(elapsed_ms: Int)
   | open
 
-pub type Session { pub readonly game: Game, pressed_at: Size? }
+// While the player looks at a remembered game, that's in `reopened`, and `game` is never begun.
+pub type Session { pub readonly game: Game, pressed_at: Size?, pub readonly reopened: Transcript? }
   claim if @pressed_at is none { @game.rounds.is_empty() }
+  claim if @reopened is not none { @pressed_at is none }
 
 pub fn Session.new() -> Session {
   claim every now: Size { result.phase(now) == :asleep }
 
-  Session { game: Game(Memory()), pressed_at: none }
+  Session { game: Game(Memory()), pressed_at: none, reopened: none }
+}
+
+// The lid is open on that game from the start, and it stays open.
+pub fn Session.looking_at(past: Transcript) -> Session {
+  claim result.reopened == past
+  claim every now: Size { result.phase(now) == :open }
+
+  Session { ..Session(), reopened: past }
+}
+
+// The rounds that are on show.
+pub fn Session.rounds(self) -> [Round] {
+  claim result == if @reopened is some(past) { past.rounds } else { @game.rounds }
+
+  if @reopened is some(past) { past.rounds } else { @game.rounds }
 }
 
 // What the closing screen says, once there's a finished game to say it of.
 pub fn Session.transcript(self) -> Transcript? {
-  if @game.is_over() { @game.transcript() } else { none }
+  claim if @reopened is not none { result == @reopened }
+  claim if @game.rounds.size == 40 { result == @game.as_past().transcript }
+  claim (result is none) == (@rounds().size < 40)
+
+  if @game.is_over() { @game.transcript() } else { @reopened }
 }
 
 // How long the latest press keeps the switch on.
@@ -41,7 +62,8 @@ pub fn Session.on_ms(self) -> Int {
 
 pub fn Session.phase(self, now: Size) -> Phase {
   claim never panics
-  claim (result == :asleep) == (@pressed_at is none)
+  claim (result == :asleep) == (@pressed_at is none and @reopened is none)
+  claim if @reopened is not none { result == :open }
   claim if @pressed_at is some(pressed) {
     off_at = pressed + @on_ms()
     match result {
@@ -53,6 +75,7 @@ pub fn Session.phase(self, now: Size) -> Phase {
     }
   }
 
+  if @reopened is not none { return :open }
   on_at = @pressed_at else return :asleep
   off_for = now - on_at - @on_ms()
   if off_for < 0 { return :on(now - on_at) }
@@ -67,6 +90,9 @@ pub fn Session.press(edit self, now: Size, remembered: Memory) -> Bool {
   claim result == (old @phase(now) is :asleep | :waiting(_))
   claim if result { @phase(now) == :on(0) } else { identical(self, old self) }
   claim @score(now) == old @score(now)
+
+  // Nothing can be played, or woken, while a remembered game is open.
+  claim if old @reopened is not none { not result }
 
   // A press that ends a wait adds a round, which sets that wait against the guess already sealed.
   claim if old @phase(now) is :waiting(waited_ms) {
@@ -98,12 +124,12 @@ pub fn Session.press(edit self, now: Size, remembered: Memory) -> Bool {
 // The points so far, which climb while the switch is on.
 pub fn Session.score(self, now: Size) -> Int {
   claim never panics
-  claim if @phase(now) is not :on(_) { result == chase.total_points(@game.rounds) }
+  claim if @phase(now) is not :on(_) { result == chase.total_points(@rounds()) }
   claim if @phase(now) is :on(elapsed_ms) and not @game.rounds.is_empty() {
     result == chase.total_points(@game.rounds[..@game.rounds.size - 1]) + elapsed_ms / 10
   }
 
-  rounds = @game.rounds
+  rounds = @rounds()
   if @phase(now) is :on(elapsed_ms) and not rounds.is_empty() {
     return chase.total_points(rounds[..rounds.size - 1]) + elapsed_ms / ms_per_point
   }

@@ -1,4 +1,4 @@
-import ./samples { all_long, all_short, memory_of }
+import ./samples { all_long, all_short, game_of, memory_of }
 
 // Its switch goes off at 1200.
 fn woken() -> Session {
@@ -58,4 +58,13 @@ test "a game keeps the memory that it was woken with" {
   expect session.press(0, memory_of([all_long]))
   expect session.press(3000, memory_of([all_short]))
   expect session.game.memory == memory_of([all_long]) and session.game.sealed.wait == :long
+}
+
+test "a remembered game is open at once with its score, and a press does nothing to it" {
+  past = memory_of([all_long]).games[0].transcript else panic("it was saved with one")
+  var session = Session.looking_at(past)
+  expect session.phase(0) == :open and session.score(0) == 685
+  expect session.rounds() == game_of(all_long).rounds and session.transcript() == past
+  expect not session.press(5000, Memory())
+  expect session == Session.looking_at(past)
 }

@@ -15,7 +15,7 @@ pub view Scene(session: Session, phase: Phase) {
   // While the switch is on, the meter holds the wait that has just ended.
   live waited_ms: Int? = match phase {
     :waiting(ms) => ms
-    :on(_) => session.game.rounds.last().map(round => Int(round.press.wait_ms))
+    :on(_) => session.rounds().last().map(round => Int(round.press.wait_ms))
     :asleep | :ending(_) | :open => none
   }
 
@@ -24,16 +24,16 @@ pub view Scene(session: Session, phase: Phase) {
     <cabinet.Bulb is_lit={phase is :on(_)}/>
     <cabinet.Lever lean={@parts.lever}/>
     <Finger degrees={@parts.finger}/>
-    if phase == :open { <Cards rounds={session.game.rounds}/> }
+    if phase == :open { <Cards rounds={session.rounds()}/> }
     <cabinet.Body/>
-    <Eyes mood={temper.mood(phase, session.game.rounds)}/>
+    <Eyes mood={temper.mood(phase, session.rounds())}/>
     <Meter waited_ms={@waited_ms}/>
     <cabinet.Lid degrees={@parts.lid} is_thrown={phase == :open}/>
-    if session.game.rounds.last() is some(round) and phase != :open {
+    if session.rounds().last() is some(round) and phase != :open {
       <Outcome
-        key={session.game.rounds.size}
+        key={session.rounds().size}
         is_hit={round.is_hit()}
-        points={chase.last_points(session.game.rounds)}
+        points={chase.last_points(session.rounds())}
       />
     }
   </svg>
