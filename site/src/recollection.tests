@@ -3,7 +3,7 @@ import ./player {
   finish_exactly, is_lit, open_finished_exactly, open_muted, open_remembering, scoreboard, switch,
   wake,
 }
-import ./rules/samples { all_long, all_short, memorized, zigzag }
+import ./rules/samples { all_long, all_short, drawn_morse, memorized, zigzag }
 
 with test_tabs
 
@@ -213,4 +213,113 @@ test "a game from before notes were kept is listed, but only the one after it is
   expect tab.is_visible(asleep)
   tab.click(listed(2))
   expect tab.texts(css("tbody i")) == List.filled(6, "Came in with 38 of 40.")
+}
+
+// All that a closing screen says of its game, and what it copies.
+fn closing_screen(tab: BrowserTab) -> List<Text> {
+  rounds = List.filled_by(
+    40,
+    i => tab.name_of(css(".strip:nth-child({1 + i / 20}) > :nth-child({2 + i % 20})")),
+  )
+  parts = ".scoreboard, .legend, .habit-card, .notes h2, .summary, .notes section"
+  tab.texts(css(parts)) + rounds + [copied_result(tab)]
+}
+
+test "each game opens just as it ended, even once the games that it drew on are pushed out" {
+  set_time_limit(120s)
+  first_seed = 6 * each(0..3)
+  tab = open_muted()
+  var endings = List<List<Text>>()
+  for seed in first_seed..first_seed + 6 {
+    wake(tab)
+    finish_exactly(tab, drawn_morse(u32(seed)))
+    endings.push(closing_screen(tab))
+    tab.reload()
+    for i, ending in endings.last_items(3) {
+      tab.click(listed(i + 1))
+      expect closing_screen(tab) == ending
+      tab.click("Back")
+    }
+  }
+}
+
+test "a game that drew on a forgotten one opens as it ended, and doesn't bring that one back" {
+  set_time_limit(120s)
+  tab = open_remembering([all_short])
+  wake(tab)
+  open_muted().click("Forget me")
+  finish_exactly(tab, all_long)
+  ending = closing_screen(tab)
+  tab.reload()
+  expect lines(tab) == ["It remembers your last game.", "930 points caught 36 times"]
+  tab.click(listed(1))
+  expect closing_screen(tab) == ending
+
+  // Only the forgotten game had short waits.
+  saved = tab.stored(:local, "games") else panic("the game was saved")
+  expect saved.contains(`"wait_ms":1500`) and not saved.contains(`"wait_ms":500`)
+}
+
+test "open notes stay open while another tab pushes their game out, and then forgets the rest" {
+  set_time_limit(120s)
+  tab = open_remembering([all_long, zigzag, zigzag])
+  tab.click(listed(1))
+  opened = closing_screen(tab)
+  other = open_finished_exactly(zigzag)
+  expect closing_screen(tab) == opened and scoreboard(tab)[1] == "685"
+  other.click("Play again")
+  other.click("Forget me")
+  expect closing_screen(tab) == opened
+  tab.click("Back")
+  expect lines(tab).is_empty() and tab.stored(:local, "games") is none
+  tab.press("space")
+  expect tab.is_visible("Oh. It’s you.")
+}
+
+test "looking at a game that beats the saved best doesn't set one, and the next game still can" {
+  set_time_limit(120s)
+  tab = open_remembering([memorized])
+  tab.store(:local, "best-points", "500")
+  tab.click(listed(1))
+  expect tab.texts(css(".best")) == ["Your best is 500 points."]
+  tab.click("Start over")
+  expect tab.stored(:local, "best-points") == "500"
+  wake(tab)
+  finish_exactly(tab, memorized)
+  expect tab.texts(css(".best")) == ["A new best: 1,628 points!"]
+}
+
+test "holding Enter opens a game once, and holding it on Back doesn't wake the box" {
+  tab = open_remembering([all_long])
+  for (target, shown) in [(listed(1), "Back"), (role(:button, "Back"), Text(asleep))] {
+    tab.focus(target)
+    tab.key_down("enter")
+    tab.key_repeat("enter")
+    tab.key_up("enter")
+    expect tab.is_visible(shown) and not is_lit(tab)
+  }
+}
+
+test "a player who thinks better of opening a game can still wake the box with Space" {
+  tab = open_remembering([all_long])
+  tab.drag(listed(1), css("h1"))
+  tab.press("space")
+  expect tab.is_visible("Oh. You again.")
+}
+
+test "on any screen, a double click opens a game with the box in view, and nothing is cut off" {
+  set_time_limit(120s)
+  tab = open_remembering([memorized, memorized, memorized])
+  tab.set_reduced_motion(true)
+  for (width, height) in screens {
+    tab.resize(width, height)
+    for place in 1..=3 {
+      tab.double_click(listed(place))
+      box = tab.bounding_box(switch)
+      is_in_view = box.y >= 0.0 and box.y + box.height <= F64(height)
+      expect (width, tab.is_visible("Back"), is_in_view) == (width, true, true)
+      expect (width, tab.overflows_horizontally(css("html, .room, .notes"))) == (width, false)
+      tab.click("Back")
+    }
+  }
 }
