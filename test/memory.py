@@ -46,6 +46,21 @@ class Memory(PageTest):
         lags = self.play_at_once(MEMORIZED[::-1])
         self.assertLess(max(lags[-10:]), 100, lags)
 
+    def test_a_game_opens_at_once_with_a_full_memory(self):
+        for start in range(6):
+            self.play_at_once(MEMORIZED[start:] + MEMORIZED[:start])
+        self.open("localStorage.muted = false")
+        points = self.read(".recollection b")[2]
+        self.call("Performance.enable", timeDomain="threadTicks")
+        before = self.busy_ms()
+        self.evaluate("document.querySelectorAll('.recollection li button')[2].click()")
+        self.wait_for(".notes")
+        lag = self.busy_ms() - before
+        self.assertEqual(self.read(".points dd")[0] + " points", points)
+
+        # This includes starting the sound, and laying out the whole report.
+        self.assertLess(lag, 400)
+
     def test_a_page_brought_back_by_the_back_button_knows_what_was_forgotten(self):
         self.play_at_once(MEMORIZED)
         self.open("window.isFirst = true")
