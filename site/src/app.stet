@@ -9,12 +9,17 @@ import ./remembered
 import ./rules/game { round_count }
 import ./rules/report
 import ./rules/session { Session }
+import ./sound
 import ./stage { Stage }
 import ./tape { Tape }
 import ./toolbar { Toolbar }
 
 // A press that does nothing, such as one after the fortieth, never has the game remembered again.
 claim before remembered.add(_) { Session.press returned true }
+
+// Looking at a game saves nothing, since no press does anything then.
+claim before best.record(_) { Session.press returned true }
+claim never uses Storage.set except [remembered.add, remembered.forget, best.record, sound.toggle]
 
 view Page() {
   live is_stranger = if play.phase == :asleep {

@@ -65,6 +65,8 @@ pub fn press(time_stamp: F64) {
 
 // The session has its own copy of the transcript, so another tab can't change it or close it.
 pub fn look_at(past: Transcript) {
+  claim never uses Storage.set
+
   @session = Session.looking_at(past)
   sound.lid_opens()
 
@@ -73,6 +75,8 @@ pub fn look_at(past: Transcript) {
 }
 
 pub fn start_over() {
+  claim never uses Storage.set
+
   @session = Session()
   sound.chime.stop()
   Window.focus("switch")
