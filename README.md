@@ -34,7 +34,7 @@ The page is HTML and SVG, written in Stet. Stet's pages are experimental, and th
 - **"Forget me" erases the games at once,** without asking. Your best score and muting stay.
 - **If any of what's kept can't be read, you're a stranger.** If a game can't be saved, play goes on, and that game isn't remembered.
 
-It has limits. The box takes everyone at one browser for the same player. After "Forget me", a memorized list of waits works again. And a browser that's killed can lose its last minute of saves, whether that was a game or a "Forget me".
+It has limits. The box takes everyone at one browser for the same player. After "Forget me", a memorized list of waits works again. A tab that's still running the page from before notes were kept drops them from every game when it saves one. And a browser that's killed can lose its last minute of saves, whether that was a game or a "Forget me".
 
 ## Opening a remembered game
 
@@ -52,6 +52,8 @@ These hold for every game.
 - **A press is recorded as it happened.** A press during a wait adds exactly one round, which has the time since the switch went off and the guess already sealed, and leaves the earlier rounds alone. Any other press plays no round. A game has at most forty, and ends only after the fortieth. (`rules/session.stet`)
 - **A game keeps the memory that it was woken with.** No later press changes it, whatever is saved by then. (`rules/session.stet`)
 - **A game is remembered as it was played,** with its forty presses, its points, its times caught and each predictor's right answers. Only a finished game is put forward, and only by a press that did something, which for a finished game is its fortieth. Adding it keeps the two latest games before it and no others, and the saved text reads back the same. Writing that text to the browser, and erasing it, are only tested. (`rules/game.stet`, `rules/memory.stet`, `remembered.stet`, `app.stet`)
+- **A game is kept with what its report says.** Its transcript has its forty rounds, how many games it drew on, each predictor's right answers in those games and in this one, and the earlier evidence for each habit that was bet on. The closing screen is given that same transcript at the end of the game, and when it's opened again it's given the one that was chosen. That each button chooses its own game is only tested. (`rules/game.stet`, `rules/session.stet`)
+- **Looking at a game plays nothing and saves nothing.** Its lid is open at every moment, its score is the sum of its rounds, and a press leaves it just as it is. Opening it and going back write nothing to the browser. Apart from "Forget me" and muting, the page saves only after a press that did something. That the next game then goes as it would have is only tested. (`rules/session.stet`, `play.stet`, `app.stet`)
 - **It follows the best record.** Each guess is the prediction of a predictor whose record so far no other beats, and a tie goes to the simplest. A record is what it came in with, plus its right answers in this game. The guess is put down to that predictor's habit, and is blind, and short, only if that predictor has none. (`rules/guess.stet`)
 - **The habits are real.** A predictor bets only on the kind of habit that it's named for, or on a shorter run. The habit's cue has just come, and it has been kept at least twice and more often than not, adding up this game and each remembered one. If there's any such habit, the predictor finds one and predicts by it, even when it isn't being followed. The "11 times out of 13" figures are exact. (`rules/predictor.stet`, `rules/habit.stet`)
 - **The report's counts match the rounds.** The bets and hits for each habit, for the blind guesses and for each predictor are exactly those of the rounds played. The habits and the blind guesses add up to all the rounds and all the hits. Just the habits that were bet on are listed, once each, with the most hits first and the blind guesses last. (`rules/report.stet`)
@@ -67,7 +69,7 @@ These hold for every game.
 
 - They're about the values that the page is given, and none says what it draws. Nor does one say that `play.stet` passes in the right time or the saved games, or each press once.
 - A claim is about calls that return. The views, their handlers, the wording, the sound, the storage and the pose outside a wait aren't proved free of panics, and any index or sum there that isn't proved safe is checked at run time.
-- They take it that memory doesn't run out, and that some unproved code in Stet's library works. Those about when a score or a game is put forward also rest on Stet's experimental model of a page.
+- They take it that memory doesn't run out, and that some unproved code in Stet's library works. Those about when a score or a game is put forward or saved also rest on Stet's experimental model of a page.
 
 ## What's only tested
 
@@ -77,6 +79,8 @@ These hold for every game.
 - That each key, click or tap counts once, at the time when it was made, even on a busy page.
 - Keeping the best score, and that a report calls only its own score a new best. Page tests check that after every event.
 - Keeping and forgetting games: through a reload or the Back button, in two tabs at once, with damaged text and with full storage.
+- Opening a remembered game: by mouse, touch and keyboard, while another tab pushes it out or forgets it, and beside a game that has no notes. In eighteen drawn games, each opens with the same words and figures that it ended with, for as long as it's listed.
+- That opening a game takes under 0.4 seconds of the processor's time. It was about 0.1 when this was written.
 - That a late press with a full memory takes under a tenth of a second of the processor's time. It was about 20 ms at most when this was written.
 - That the game goes on if the sound can't start.
 - All that the page shows. Page tests play whole games, and read back the scoreboard, the tape, the cards and the report. In forty drawn games, they count each habit again from its heading, and compare the cards with the report. They measure where the cards' marks and the table's cells are on the screen. They also try held keys, hammering, touch, a hidden tab, starting over, full storage, a phone's screen and a high-contrast theme.
@@ -91,9 +95,9 @@ It's all in site/src. The scripts in test/ drive the built site in Chromium, for
 |-|-|
 | `rules/` | The game, with no vars or views. Start at `game.stet`. |
 | `play.stet` | The page's state, and its clock |
-| `remembered.stet`, `recollection.stet` | The games that are kept in the browser, and their place on the start screen |
+| `remembered.stet`, `recollection.stet` | The games that are kept in the browser, and their buttons on the start screen |
 | `app.stet`, `stage.stet`, `tape.stet` | The page, the button that the box is, and the tape of rounds |
 | `scene/` | The drawing of the box |
-| `notes/` | The closing report |
+| `notes/` | The closing report, which is written from the transcript in `rules/transcript.stet` |
 
 It uses Stet's look, data_table, icons, toasts and tooltips. It leaves out widgets/shortcuts, since the only keys are those that press the switch's button, and widgets/dialog, since the report has to sit beside the open box and not cover it. The remembered games are a short list and not a data_table, since there are three at most and their order is fixed.
