@@ -52,7 +52,7 @@ These hold for every game.
 - **A press is recorded as it happened.** A press during a wait adds exactly one round, which has the time since the switch went off and the guess already sealed, and leaves the earlier rounds alone. Any other press plays no round. A game has at most forty, and ends only after the fortieth. (`rules/session.stet`)
 - **A game keeps the memory that it was woken with.** No later press changes it, whatever is saved by then. (`rules/session.stet`)
 - **A game is remembered as it was played,** with its forty presses, its points, its times caught and each predictor's right answers. Only a finished game is put forward, and only by a press that did something, which for a finished game is its fortieth. Adding it keeps the two latest games before it and no others, and the saved text reads back the same. Writing that text to the browser, and erasing it, are only tested. (`rules/game.stet`, `rules/memory.stet`, `remembered.stet`, `app.stet`)
-- **A game is kept with what its report says.** Its transcript has its forty rounds, how many games it drew on, each predictor's right answers in those games and in this one, and the earlier evidence for each habit that was bet on. The closing screen is given that same transcript at the end of the game, and when it's opened again it's given the one that was chosen. That each button chooses its own game is only tested. (`rules/game.stet`, `rules/session.stet`)
+- **A game is kept with what its report says.** Its transcript has its forty rounds, how many games it drew on, each predictor's right answers in those games and in this one, and the earlier evidence for each habit that was bet on. The transcript that's saved is the one that the game ended with, and opening one leaves it as it is. That each button opens its own game, and that the screen is drawn from it, are only tested. (`rules/game.stet`, `rules/session.stet`)
 - **Looking at a game plays nothing and saves nothing.** Its lid is open at every moment, its score is the sum of its rounds, and a press leaves it just as it is. Opening it and going back write nothing to the browser. Apart from "Forget me" and muting, the page saves only after a press that did something. That the next game then goes as it would have is only tested. (`rules/session.stet`, `play.stet`, `app.stet`)
 - **It follows the best record.** Each guess is the prediction of a predictor whose record so far no other beats, and a tie goes to the simplest. A record is what it came in with, plus its right answers in this game. The guess is put down to that predictor's habit, and is blind, and short, only if that predictor has none. (`rules/guess.stet`)
 - **The habits are real.** A predictor bets only on the kind of habit that it's named for, or on a shorter run. The habit's cue has just come, and it has been kept at least twice and more often than not, adding up this game and each remembered one. If there's any such habit, the predictor finds one and predicts by it, even when it isn't being followed. The "11 times out of 13" figures are exact. (`rules/predictor.stet`, `rules/habit.stet`)

@@ -22,6 +22,7 @@ claim before best.record(_) { Session.press returned true }
 claim never uses Storage.set except [remembered.add, remembered.forget, best.record, sound.toggle]
 
 view Page() {
+  // An opened game keeps the start screen's layout, so that the box doesn't jump to another size.
   live is_stranger = if play.phase == :asleep {
     remembered.games.is_empty()
   } else {
