@@ -46,30 +46,39 @@ It has limits. The box takes everyone at one browser for the same player. After 
 
 ## What's proved
 
-These hold for every game.
+These hold for every game. They're about the game's rules and figures: what the page draws from them is only tested.
 
-- **The box commits first.** Each round is judged against the guess that was sealed before its press, and earlier rounds never change. Two games that begin with the same memory and the same waits get the same next guess, whatever comes after. (`rules/game.stet`)
-- **A press is recorded as it happened.** A press during a wait adds exactly one round, which has the time since the switch went off and the guess already sealed, and leaves the earlier rounds alone. Any other press plays no round. A game has at most forty, and ends only after the fortieth. (`rules/session.stet`)
-- **A game keeps the memory that it was woken with.** No later press changes it, whatever is saved by then. (`rules/session.stet`)
-- **A game is remembered as it was played,** with its forty presses, its points, its times caught and each predictor's right answers. Only a finished game is put forward, and only by a press that did something, which for a finished game is its fortieth. Adding it keeps the two latest games before it and no others, and the saved text reads back the same. Writing that text to the browser, and erasing it, are only tested. (`rules/game.stet`, `rules/memory.stet`, `remembered.stet`, `app.stet`)
-- **A game is kept with what its report says.** Its transcript has its forty rounds, how many games it drew on, each predictor's right answers in those games and in this one, and the earlier evidence for each habit that was bet on. The transcript that's saved is the one that the game ended with, and opening one leaves it as it is. That each button opens its own game, and that the screen is drawn from it, are only tested. (`rules/game.stet`, `rules/session.stet`)
-- **Looking at a game plays nothing and saves nothing.** Its lid is open at every moment, its score is the sum of its rounds, and a press leaves it just as it is. Opening it and going back write nothing to the browser. Apart from "Forget me" and muting, the page saves only after a press that did something. That the next game then goes as it would have is only tested. (`rules/session.stet`, `play.stet`, `app.stet`)
-- **It follows the best record.** Each guess is the prediction of a predictor whose record so far no other beats, and a tie goes to the simplest. A record is what it came in with, plus its right answers in this game. The guess is put down to that predictor's habit, and is blind, and short, only if that predictor has none. (`rules/guess.stet`)
-- **The habits are real.** A predictor bets only on the kind of habit that it's named for, or on a shorter run. The habit's cue has just come, and it has been kept at least twice and more often than not, adding up this game and each remembered one. If there's any such habit, the predictor finds one and predicts by it, even when it isn't being followed. The "11 times out of 13" figures are exact. (`rules/predictor.stet`, `rules/habit.stet`)
-- **The report's counts match the rounds.** The bets and hits for each habit, for the blind guesses and for each predictor are exactly those of the rounds played. The habits and the blind guesses add up to all the rounds and all the hits. Just the habits that were bet on are listed, once each, with the most hits first and the blind guesses last. (`rules/report.stet`)
-- **The habits that are picked for the cards did betray you,** each at least once and just as often as its count says. They're the report's first lines, three at most, and no habit with a hit is left out while there's room. None is picked only if no habit betrayed you. Drawing them is only tested. (`rules/report.stet`)
-- **The finger's boldness** is the followed predictor's lead in this game plus its head start of 0 to 3, and is nothing in a stranger's first two rounds. Three more wrong than right in this game leaves it no boldness, whatever is remembered. (`rules/guess.stet`)
-- **The finger is there waiting.** Once the predictor that's followed has been right three more times than wrong in this game, counting its head start, a press of the guessed kind finds the finger at the switch and earns 10 points, unless it's over 100 ms sooner than expected. Working out when to expect it is only tested. (`rules/chase.stet`, `scene/pose.stet`)
-- **The finger doesn't give the guess away before it pounces.** In two games that show the same record, such as 6 of 10 right after coming in with 38 of 40, the finger, the lid and the lever move identically until 350 ms before either box expects its press. That says nothing of a player who's expected sooner, for whom the pounce is under way as the wait begins. (`scene/pose.stet`)
+**Guessing**
+
+- **The box commits first.** Each round is judged against the guess that was sealed before its press, and earlier rounds never change. With the same games remembered and the same waits so far, it makes the same guess, whatever you do next. (`rules/game.stet`)
+- **It follows the best record.** Each guess comes from the predictor with the most right answers, in this game and the remembered ones, and a tie goes to the simplest. The guess is credited to that predictor's habit. If it has none, the guess is blind, and short. (`rules/guess.stet`)
+- **The habits are real.** A predictor bets only on the kind of habit that it's named for, or on a shorter run of waits. The habit's cue has just come, and you've kept it at least twice and more often than not, over this game and the remembered ones. If there's any such habit, the predictor bets on one. The "11 times out of 13" figures are exact. (`rules/predictor.stet`, `rules/habit.stet`)
+
+**Playing**
+
+- **A press is recorded as it happened.** A press during a wait adds exactly one round, timed from when the switch went off. Any other press plays no round. A game ends after the fortieth, and never before. (`rules/session.stet`)
 - **A round is worth 10 to 30 points if you're caught.** If not, it's 100, and 25 more for each further escape in a row, up to 200. The switch stays on for a hundredth of a second a point, and the score climbs at that rate. It never falls, and whenever the switch is off, it's the sum of the rounds. (`rules/chase.stet`, `rules/session.stet`)
-- **Only a finished game is put forward for the best score.** (`best.stet`)
-- **The rules for pressing, scoring and tallying the bets never panic.** In particular, the panics that are written in `Predictor.predict` and `leader` can't be reached, so the proofs don't stop at them.
+- **The finger grows bolder as the box does better.** Its boldness is the followed predictor's right answers less its wrong ones in this game, plus its head start, kept between 0 and 3. It's 0 in a stranger's first two rounds, and whenever that predictor has three more wrong than right. That the finger stays in at 0 is only tested. (`rules/guess.stet`)
+- **The finger is there waiting.** At a boldness of 3, a press of the guessed kind finds the finger at the switch and earns 10 points, unless it's over 100 ms sooner than expected. Working out when to expect it is only tested. (`rules/chase.stet`, `scene/pose.stet`)
+- **The finger doesn't give the guess away before it pounces.** Until 350 ms before the box expects your press, the finger, the lid and the lever show only the record that's already on the screen, such as "6 of 10 right. Came in with 38 of 40." If you're expected sooner than 350 ms, the pounce is under way as the wait begins, and this doesn't apply. (`scene/pose.stet`)
+
+**The report**
+
+- **Its counts match the rounds.** The bets and hits for each habit, for the blind guesses and for each predictor are exactly those of the rounds played. The habits and the blind guesses add up to all the rounds and all the hits. Just the habits that were bet on are listed, once each, with the most hits first and the blind guesses last. (`rules/report.stet`)
+- **The habits on the cards did betray you,** each at least once and just as often as its count says. They're the report's first lines, three at most, and no habit that betrayed you is left out while there's room. (`rules/report.stet`)
+
+**Remembering**
+
+- **A game keeps the memory that it was woken with,** whatever is saved or forgotten while it's played. (`rules/session.stet`)
+- **Only a finished game can be remembered, or set the best score.** That each one is saved, just once, and that only a higher score replaces your best, are only tested. (`remembered.stet`, `best.stet`)
+- **A game is remembered as it was played,** with its forty rounds, its points, its times caught and each predictor's right answers. It's kept with the same figures that its report ended with, including those from earlier games. Adding it keeps the two games before it and no others, and the saved text reads back the same. (`rules/game.stet`, `rules/session.stet`, `rules/memory.stet`)
+- **Looking at a game plays nothing.** Its lid stays open, its score is the sum of its rounds, and a press changes nothing. The steps that open and close it save nothing, and only a press that did something can save a game or a best score. That each button opens its own game, that only "Forget me" erases the games, and that your next game is unaffected, are only tested. (`rules/session.stet`, `play.stet`, `app.stet`)
 
 ### Where the proofs stop
 
-- They're about the values that the page is given, and none says what it draws. Nor does one say that `play.stet` passes in the right time or the saved games, or each press once.
-- A claim is about calls that return. The views, their handlers, the wording, the sound, the storage and the pose outside a wait aren't proved free of panics, and any index or sum there that isn't proved safe is checked at run time.
-- They take it that memory doesn't run out, and that some unproved code in Stet's library works. Those about when a score or a game is put forward or saved also rest on Stet's experimental model of a page.
+- No proof says that the page hands the rules the right time, the saved games, or each press once. Writing to the browser's storage, and erasing it, are only tested too.
+- The rules for guessing, pressing, scoring and counting the bets are proved never to panic, which is to stop with an error. The rest isn't, including the drawing, the wording, the sound, and saving a game with its notes. The rules above say nothing of a step that panics.
+- The proofs take it that memory doesn't run out, and that some unproved code in Stet's library works. Those about when something is saved also rest on Stet's experimental model of a page.
 
 ## What's only tested
 
