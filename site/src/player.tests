@@ -5,6 +5,9 @@ import ./rules/samples
 
 pub const switch = "Flip the switch on"
 
+// The button of a game in the list, counting from 1.
+pub fn listed(place: Int) -> Text { css(".recollection li:nth-child({place}) button") }
+
 pub fn is_lit(tab: BrowserTab) -> Bool { tab.count(css(".bulb.lit")) == 1 }
 
 // The rounds played, the points and the times caught.
@@ -18,10 +21,14 @@ pub fn open_muted() -> BrowserTab {
   tab
 }
 
-// A page whose box remembers these games, as if they had been played in turn.
+// The box remembers these games, as if they had been played in turn.
+pub fn remember(tab: BrowserTab, games: [Str]) {
+  tab.store(:local, "games", json.encode(samples.memory_of(games)))
+}
+
 pub fn open_remembering(games: [Str]) -> BrowserTab {
   tab = open_muted()
-  tab.store(:local, "games", json.encode(samples.memory_of(games)))
+  remember(tab, games)
   tab
 }
 

@@ -1,6 +1,6 @@
 import test_tabs { BrowserTab, css, role, wait }
 import ./player {
-  finish_exactly, is_lit, open_finished_exactly, open_muted, open_remembering, scoreboard, switch,
+  finish_exactly, is_lit, listed, open_finished_exactly, open_muted, open_remembering, scoreboard, switch,
   wake,
 }
 import ./rules/samples { all_long, all_short, drawn_morse, memorized, zigzag }
@@ -79,9 +79,6 @@ test "the box doesn't slide under a double click on Forget me" {
     tab.close()
   }
 }
-
-// The button of a game in the list, counting from 1.
-fn listed(place: Int) -> Text { css(".recollection li:nth-child({place}) button") }
 
 fn habit_lines(tab: BrowserTab) -> List<Text> {
   tab.texts(css(".finding h4, .finding .hits")).chunks(2).map(line => line.join(" "))
