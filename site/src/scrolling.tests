@@ -1,5 +1,5 @@
 // Where the page is scrolled to, on screens that are too short for it.
-import test_tabs { BrowserTab, css, open_blank_tab, wait }
+import test_tabs { BrowserTab, css, open_blank_tab, role, wait }
 import ./player { finish_exactly, listed, play_exactly, remember, scoreboard, switch, wake }
 import ./rules/samples { all_long, all_short, zigzag }
 
@@ -61,4 +61,61 @@ test "a game that's opened from far down the page starts at the top, and so does
   expect scrolled(tab) > 100.0
   tab.tap("Back")
   expect scrolled(tab) == 0.0 and tab.is_visible("Forget me")
+}
+
+const short_screens: List<(Int, Int)> = [(340, 500), (375, 553), (568, 260), (1280, 480)]
+
+type Way = mouse | finger | key
+
+fn use(tab: BrowserTab, target: Str, way: Way) {
+  match way {
+    :mouse => tab.click(target)
+    :finger => tab.tap(target)
+    :key => tab.press_in(target, "enter")
+  }
+}
+
+test "each new screen starts at the top, however far down and in whatever way it was asked for" {
+  set_time_limit(120s)
+  (width, height) = each(short_screens)
+  tab = open_phone(width, height)
+  remember(tab, [all_long])
+  for way in Way.all {
+    for target in [listed(1), role(:button, "Back"), listed(1), role(:button, "Start over")] {
+      // This leaves "Start over" in view, so that reaching it doesn't scroll back.
+      scroll_down(tab, if target == role(:button, "Start over") { 3.0 } else { 150.0 })
+      expect scrolled(tab) > 0.0
+      use(tab, target, way)
+      expect (target, way, scrolled(tab)) == (target, way, 0.0)
+      wait(2s)
+      expect (target, way, scrolled(tab)) == (target, way, 0.0)
+    }
+  }
+}
+
+test "nothing that happens during play moves the page from where the player left it" {
+  set_time_limit(120s)
+  (width, height) = each((340, 350), (568, 200))
+  tab = open_phone(width, height)
+  remember(tab, [all_long])
+  wake(tab)
+  scroll_down(tab, 3.0 - scrolled(tab))
+  expect scrolled(tab) == 3.0 and not is_in_view(tab, switch, F64(height))
+  for way in Way.all {
+    for _ in 0..2 {
+      // This takes the focus from the switch, and "Mute" may give it back.
+      tab.click(css(".scoreboard"))
+      use(tab, "Mute", way)
+    }
+
+    expect (way, scrolled(tab)) == (way, 3.0)
+  }
+
+  tab.click(css(".scoreboard"))
+  for wait_ms in [500, 6000, 1500, 1500] {
+    play_exactly(tab, [Size(wait_ms)])
+    expect scrolled(tab) == 3.0
+  }
+
+  expect scoreboard(tab)[0] == "4 / 40"
 }
