@@ -20,6 +20,7 @@ The page is HTML and SVG, written in Stet. Stet's pages are experimental, and th
 - **The pounce can be read,** so a quick player can see it and take the other wait. Watching the finger is a fair skill, and it limits itself, since a box that keeps losing stops coming out. The finger stays in until the press whenever the best predictor has been right no more often than wrong in this game, once its head start is added.
 - **Nothing is random,** so with the same games remembered, the same waits always meet the same guesses.
 - **Start over doesn't ask, and a reload drops the game or closes its report.** An unfinished game can't be brought back. A finished one can be opened for as long as it's remembered.
+- **"Play again", "Back", "Start over" and opening a remembered game each show the page from its top.** It never scrolls by itself during play.
 - **The report judges a habit by the whole game,** and not by how it ended. Only one that was kept no more than half the time in this game "didn’t hold over the whole game".
 - **Only a habit that betrayed you gets a card.** There are three at most, in the report's order, and each gives its habit and its count as the report does. A cue is drawn as it was played, oldest on the left, then an arrow and the wait that follows. Blind guesses get no card. If no habit betrayed you, one card says "I’ve got nothing on you."
 - **The predictors' table stays a table on a phone.** Down to 340 pixels wide, it has one row of headings and one row for each predictor, and doesn't scroll sideways.

@@ -69,9 +69,7 @@ pub fn look_at(past: Transcript) {
 
   @session = Session.looking_at(past)
   sound.lid_opens()
-
-  // That's where a game that has just ended leaves the focus, and it brings the box into view.
-  Window.focus("switch")
+  show_from_the_top()
 }
 
 pub fn start_over() {
@@ -79,5 +77,11 @@ pub fn start_over() {
 
   @session = Session()
   sound.chime.stop()
+  show_from_the_top()
+}
+
+// The focus goes first, since it scrolls to the box, and would leave the scoreboard off the screen.
+fn show_from_the_top() {
   Window.focus("switch")
+  Window.scroll("html", 0, 0)
 }

@@ -1,3 +1,4 @@
+import browser
 import icons { Icon }
 import widgets/tooltips
 import ./play
@@ -33,5 +34,8 @@ fn toggle_sound(event: PointerEvent) {
   sound.toggle()
 
   // Someone who reached for the mouse in mid-game still expects Space to flip the switch.
-  if event.click_count > 0 { Window.focus("switch") }
+  // Window.focus would scroll the page as well.
+  if event.click_count > 0 {
+    document.element("button#switch").focus(prevent_scroll: true)
+  }
 }
