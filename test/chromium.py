@@ -10,6 +10,13 @@ import threading
 import time
 import unittest
 
+# A press can be dated ahead, so that a game needn't take its minute.
+PRESS = """(timeStamp => {
+    const press = new KeyboardEvent('keydown', { key: ' ', bubbles: true, cancelable: true })
+    Object.defineProperty(press, 'timeStamp', { value: timeStamp })
+    document.querySelector('#switch').dispatchEvent(press)
+})"""
+
 
 class QuietHandler(http.server.SimpleHTTPRequestHandler):
     def log_message(self, *_):
@@ -86,6 +93,12 @@ class PageTest(unittest.TestCase):
         self.wait_for("#switch:focus .mood-asleep")
         self.call("Page.removeScriptToEvaluateOnNewDocument", **added)
 
+    def set_screen(self, width, height, text=16, is_phone=True):
+        size = {"width": width, "height": height, "deviceScaleFactor": 1}
+        self.call("Emulation.setDeviceMetricsOverride", mobile=is_phone, **size)
+        self.call("Emulation.setTouchEmulationEnabled", enabled=is_phone)
+        self.call("Page.setFontSizes", fontSizes={"standard": text})
+
     def press_space(self, **params):
         for kind in ["keyDown", "keyUp"]:
             self.call("Input.dispatchKeyEvent", type=kind, key=" ", code="Space", **params)
@@ -100,3 +113,24 @@ class PageTest(unittest.TestCase):
             self.press_space()
             self.wait_for(f".played[aria-label^='Round {number}:']")
         self.wait_for(".bulb:not(.lit)")
+
+    def play_ahead(self, morse):
+        """Wakes the box and plays these waits without waiting. It yields after each press."""
+        woken_at = self.evaluate("Math.round(performance.now())")
+        self.evaluate(f"{PRESS}({woken_at})")
+        self.wait_for(".tape")
+        off_at = woken_at + 1200
+        yield
+        for number, mark in enumerate(morse, 1):
+            pressed_at = off_at + (500 if mark == "." else 1500)
+            self.evaluate(f"{PRESS}({pressed_at})")
+            self.wait_for(f".played[aria-label^='Round {number}:']")
+            yield
+            off_at = pressed_at + 10 * int(self.read(".outcome")[0].split("+")[1])
+
+    def open_remembering(self, *games):
+        """Opens the start screen, once these games have been played in turn."""
+        self.open("localStorage.muted = true; delete localStorage.games")
+        for morse in games:
+            list(self.play_ahead(morse))
+            self.open()

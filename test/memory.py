@@ -4,13 +4,6 @@ import unittest
 
 from chromium import PageTest
 
-# A press can be dated ahead, so that a game needn't take its minute.
-PRESS = """(timeStamp => {
-    const press = new KeyboardEvent('keydown', { key: ' ', bubbles: true, cancelable: true })
-    Object.defineProperty(press, 'timeStamp', { value: timeStamp })
-    document.querySelector('#switch').dispatchEvent(press)
-})"""
-
 # This has few habits, so the predictors have to try the most.
 MEMORIZED = "--..-.--...--.--...-.---.--..-....----.-"
 
@@ -24,17 +17,9 @@ class Memory(PageTest):
         """Returns the milliseconds of processor time that the page took to answer each press."""
         self.open("localStorage.muted = true")
         self.call("Performance.enable", timeDomain="threadTicks")
-        woken_at = self.evaluate("Math.round(performance.now())")
-        self.evaluate(f"{PRESS}({woken_at})")
-        off_at, lags = woken_at + 1200, []
-        for number, mark in enumerate(morse, 1):
-            pressed_at, before = off_at + (500 if mark == "." else 1500), self.busy_ms()
-            self.evaluate(f"{PRESS}({pressed_at})")
-            self.wait_for(f".played[aria-label^='Round {number}:']")
-            lags.append(self.busy_ms() - before)
-            off_at = pressed_at + 10 * int(self.read(".outcome")[0].split("+")[1])
+        busy = [self.busy_ms() for _ in self.play_ahead(morse)]
         self.call("Performance.disable")
-        return lags
+        return [after - before for before, after in zip(busy, busy[1:])]
 
     def test_presses_are_answered_at_once_with_a_full_memory(self):
         for start in range(3):

@@ -1,0 +1,59 @@
+#!/usr/bin/env -S python3 -B
+"""A page test can't change the size of the browser's text."""
+import unittest
+
+from chromium import PageTest
+
+# What's wrong with the remark that's showing, when the page is at its top.
+FAULTS = """(() => {
+    scrollTo(0, 0)
+    const remark = document.querySelector('.remark'), bubble = remark.getBoundingClientRect()
+    const { left, top, width, height } = getComputedStyle(remark, '::after')
+    const tail = new DOMRect(
+        bubble.x + parseFloat(left), bubble.y + parseFloat(top), parseFloat(width), parseFloat(height))
+    const words = new Range()
+    words.selectNodeContents(remark)
+
+    const overlap = (a, b) =>
+        a.left < b.right && b.left < a.right && a.top < b.bottom && b.top < a.bottom
+    const within = (a, b) =>
+        a.left >= b.left && a.right <= b.right && a.top >= b.top && a.bottom <= b.bottom
+    const is_hidden = part => [...document.querySelectorAll(part)]
+        .some(one => [bubble, tail].some(cover => overlap(cover, one.getBoundingClientRect())))
+
+    const parts = ['.bulb .glass', '.lever', '.finger .bone', '.scoreboard', 'header']
+    const faults = parts.filter(is_hidden).map(part => `hides ${part}`)
+    if (!within(words.getBoundingClientRect(), bubble)) faults.push('spills out')
+    if (!within(bubble, new DOMRect(0, 0, innerWidth, innerHeight))) faults.push('is off the screen')
+    return faults
+})()"""
+
+LONG = "-" * 40
+STALLED = "Take your time. It’s a long one either way."
+
+
+class Remarks(PageTest):
+    def wait_for_remark(self, words):
+        self.wait_until(f"document.querySelector('.remark').textContent == {words!r}")
+
+    def box(self):
+        return self.read("#switch", "getBoundingClientRect().toJSON()")
+
+    def test_the_first_four_remarks_hide_nothing_while_the_finger_lurks(self):
+        self.open_remembering(LONG)
+        for screen in [(360, 740, 24), (568, 320, 16)]:
+            with self.subTest(screen):
+                self.set_screen(*screen)
+                self.open()
+                self.wait_for_remark("Please don’t touch the switch.")
+                self.assertEqual(self.evaluate(FAULTS), [])
+                self.press_space()
+                places = []
+                for words in ["Oh. You again.", "Go on, then. Short wait, or long?", STALLED]:
+                    self.wait_for_remark(words)
+                    self.assertEqual(self.evaluate(FAULTS), [], words)
+                    places.append(self.box())
+                self.assertEqual(places, [places[0]] * 3)
+
+
+unittest.main()
