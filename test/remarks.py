@@ -31,6 +31,13 @@ FAULTS = """(() => {
 LONG = "-" * 40
 STALLED = "Take your time. It’s a long one either way."
 
+# It's caught and gets away, in streaks and by turns, which brings out nearly every remark.
+VARIED = "-----------..-.-..--.---.....-.--.-..--"
+
+UPRIGHT = [(340, 640), (375, 553), (430, 932), (768, 1024)]
+SIDEWAYS = [(568, 320), (667, 375), (932, 430), (1280, 720), (1920, 1080)]
+SCREENS = [(*size, text) for size in UPRIGHT + SIDEWAYS for text in [16, 20, 24]]
+
 
 class Remarks(PageTest):
     def wait_for_remark(self, words):
@@ -54,6 +61,33 @@ class Remarks(PageTest):
                     self.assertEqual(self.evaluate(FAULTS), [], words)
                     places.append(self.box())
                 self.assertEqual(places, [places[0]] * 3)
+
+    def look_on_every_screen(self, places):
+        """The box has to be in view, and where `places` says that it was on that screen."""
+        [words] = self.read(".remark")
+        for screen in SCREENS:
+            self.set_screen(*screen)
+            self.assertEqual(self.evaluate(FAULTS), [], (words, screen))
+            [box] = self.box()
+            self.assertLessEqual(box["bottom"], screen[1], (words, screen))
+            self.assertEqual(box, places.setdefault(screen, box), (words, screen))
+
+    def test_no_remark_hides_anything_or_moves_the_box_on_any_screen(self):
+        seen = set()
+        for games in [[], [LONG]]:
+            self.open_remembering(*games)
+            self.look_on_every_screen({})
+            places = {}
+            self.press_space()
+            self.wait_for_remark(STALLED)
+            self.look_on_every_screen(places)
+            self.open()
+            for _ in self.play_ahead(VARIED):
+                [words] = self.read(".remark")
+                if words not in seen:
+                    seen.add(words)
+                    self.look_on_every_screen(places)
+        self.assertGreater(len(seen), 15, seen)
 
 
 unittest.main()
