@@ -23,6 +23,7 @@ The page is HTML and SVG, written in Stet. Stet's pages are experimental, and th
 - **"Play again", "Back", "Start over" and opening a remembered game each show the page from its top.** It never scrolls by itself during play.
 - **The report judges a habit by the whole game,** and not by how it ended. Only one that was kept no more than half the time in this game "didn’t hold over the whole game".
 - **Only a habit that betrayed you gets a card.** There are three at most, in the report's order, and each gives its habit and its count as the report does. A cue is drawn as it was played, oldest on the left, then an arrow and the wait that follows. Blind guesses get no card. If no habit betrayed you, one card says "I’ve got nothing on you."
+- **A remark hides none of the game.** It's whole, and clear of the bulb, the switch, the finger and the scoreboard, from 340 pixels wide, on a phone on its side, and with text up to 24 pixels. There's always room for the longest, so from the waking until the lid opens, the box stays in one place.
 - **The predictors' table stays a table on a phone.** Down to 340 pixels wide, it has one row of headings and one row for each predictor, and doesn't scroll sideways.
 
 ## What it remembers

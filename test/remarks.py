@@ -36,7 +36,7 @@ VARIED = "-----------..-.-..--.---.....-.--.-..--"
 
 UPRIGHT = [(340, 640), (375, 553), (430, 932), (768, 1024)]
 SIDEWAYS = [(568, 320), (667, 375), (932, 430), (1280, 720), (1920, 1080)]
-SCREENS = [(*size, text) for size in UPRIGHT + SIDEWAYS for text in [16, 20, 24]]
+SCREENS = [(*size, text) for text in [16, 20, 24] for size in UPRIGHT + SIDEWAYS]
 
 
 class Remarks(PageTest):

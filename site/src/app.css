@@ -87,7 +87,6 @@ dd small { color: var(--faint); font-size: 1rem; font-weight: 400 }
 /* A phone on its side has the box on the left, and everything else on the right. */
 @media (orientation: landscape) and (max-height: 30rem) and (max-width: 62rem) {
   .room { padding-block: 0.25rem }
-  .game { display: grid; grid-template-columns: repeat(2, minmax(0, 1fr)); align-content: center; row-gap: 0 }
+  .game { display: grid; grid-template-columns: repeat(2, minmax(0, 1fr)); align-content: start; align-items: start; row-gap: 0 }
   .game > :global(.stage) { grid-area: 1 / 1 / 3 }
-  .remembers .game { align-content: start; align-items: start }
 }

@@ -1,7 +1,7 @@
 import test_tabs { BrowserTab, css, role, wait }
 import ./player {
-  finish_exactly, is_lit, listed, open_finished_exactly, open_muted, open_remembering, scoreboard, switch,
-  wake,
+  finish_exactly, is_lit, listed, open_finished_exactly, open_muted, open_remembering, scoreboard,
+  switch, wake,
 }
 import ./rules/samples { all_long, all_short, drawn_morse, memorized, zigzag }
 

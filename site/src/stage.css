@@ -24,19 +24,34 @@ button[aria-disabled="true"] { opacity: 1; cursor: default }
 /* The focus ring goes round the switch's knob, since one round the whole picture would spoil it. */
 button:focus-visible { --focus-ring: var(--glow) }
 
+/* A tap on the remark is a tap on the box. */
+button::before { content: ""; position: absolute; inset: 0 }
+
+/* A remark may use the empty top of the picture. If the longest needs more, the box starts lower. */
+.speech {
+  --headroom: 10cqw;
+
+  display: grid;
+  align-content: start;
+  box-sizing: border-box;
+  min-height: var(--headroom);
+  margin-bottom: calc(-1 * var(--headroom));
+  padding: 0.7cqw 5% 0 0;
+  font: italic max(0.95rem, 3.2cqw) / 1.25 var(--font-heading);
+  pointer-events: none;
+}
+
+.speech::before { content: attr(data-longest); visibility: hidden }
+.speech::before, .remark { grid-area: 1 / 1; place-self: end; padding: 0.4em 0.9em }
+
 .remark {
-  position: absolute;
-  top: 1%;
-  right: 5%;
+  position: relative;
   margin: 0;
-  padding: 0.4em 0.9em;
   min-width: 4.5em;
   border-radius: 1em;
   background: var(--paper);
   color: var(--outline);
-  font: italic max(0.95rem, 3.2cqw) / 1.25 var(--font-heading);
   text-align: center;
-  pointer-events: none;
 }
 
 .remark::after {

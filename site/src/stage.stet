@@ -23,6 +23,13 @@ pub view Stage() {
   }
 
   <div class="stage" class.open={play.is_open}>
+    if not play.is_open {
+      <div class="speech" data-longest={temper.longest_remark}>
+        <p class="remark">
+          {temper.remark(play.phase, play.rounds, play.session.game.memory.is_empty())}
+        </p>
+      </div>
+    }
     <button
       id="switch"
       class="plain"
@@ -37,11 +44,6 @@ pub view Stage() {
     >
       <Scene session={play.session} phase={play.phase}/>
     </button>
-    if not play.is_open {
-      <p class="remark">
-        {temper.remark(play.phase, play.rounds, play.session.game.memory.is_empty())}
-      </p>
-    }
     <p class="sr-only" role="status">{announcement()}</p>
   </div>
 }

@@ -23,11 +23,14 @@ pub fn mood(phase: Phase, rounds: [Round]) -> Mood {
 
 fn has_won(rounds: [Round]) -> Bool { report.total_hits(rounds) > round_count / 2 }
 
+// The stage always has room for this one.
+pub const longest_remark = "Take your time. It’s a long one either way."
+
 pub fn remark(phase: Phase, rounds: [Round], is_stranger: Bool) -> Text {
   match phase {
     :asleep => "Please don’t touch the switch."
     :on(_) if rounds.is_empty() => if is_stranger { "Oh. It’s you." } else { "Oh. You again." }
-    :waiting(waited_ms) if waited_ms >= patience_ms => "Take your time. It’s a long one either way."
+    :waiting(waited_ms) if waited_ms >= patience_ms => longest_remark
     :on(_) | :waiting(_) => retort(rounds)
     :ending(_) | :open => "That’s forty. I took notes."
   }
