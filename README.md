@@ -14,6 +14,7 @@ The page is HTML and SVG, written in Stet. Stet's pages are experimental, and th
 
 - **A wait is timed from when the switch goes off,** and not from the last press. That's what the needle shows, and it leaves both choices open in every round. But the switch stays on longer after some rounds than others, so a steady beat may be read as a mix of short and long. There's no pause, so walking away is just a long wait.
 - **The first press only wakes the box.** It has no wait before it to guess, so it isn't one of the forty, and earns nothing.
+- **A click or tap on the box is one press, made as the left button or the finger goes down,** whatever other button is held. It presses nothing else when it's let go. So a swipe that starts on the box is a press too.
 - **A predictor's record** is how many earlier presses it got right, in this game and the remembered ones, whether or not it was being followed. A tie goes to the simplest. There are six: your favorite wait, what follows your last one, two, three or four waits, and how you react to being caught or getting away.
 - **A habit** has to have been kept at least twice, and more often than not. With none to go on, the box guesses short. A habit *betrays* you when the box bets on it and is right, and the report lists those that it bet on.
 - **The finger has a tell.** It lurks in the same way whatever the guess, and pounces about a third of a second before it expects you. For a stranger, it stays in for two rounds. It comes further out the more its predictor's right answers outnumber its wrong ones, even on a blind guess. If you stall to read the pounce, it learns to come later, but still gives you that third of a second.

@@ -1,9 +1,11 @@
+import browser
 import widgets/toasts
 import ./best
 import ./notes/notes { Notes }
 import ./notes/share { CopyResult }
 import ./notes/wording
 import ./play
+import ./pointer
 import ./recollection { Recollection }
 import ./remembered
 import ./rules/game { round_count }
@@ -33,6 +35,7 @@ view Page() {
     class="room dark"
     class.open={play.is_open}
     class.remembers={not @is_stranger}
+    on.mount={pointer.watch(element)}
     on.keydown={if event.key == " " and event.target_is_self { stage.press_key(event) }}
   >
     <header>

@@ -1,11 +1,9 @@
 // The picture of the box, which is all one button.
 import ./play
+import ./pointer
 import ./rules/game { round_count }
 import ./scene/scene { Scene }
 import ./temper
-
-// A touch screen may hold a click back, to see whether it's a double tap.
-const longest_click_delay_ms = 500.0
 
 // This is a game of timing, so a press counts on the way down, and holding a key doesn't repeat it.
 pub fn press_key(event: KeyEvent) {
@@ -13,15 +11,12 @@ pub fn press_key(event: KeyEvent) {
   if not event.repeat { play.press(event.time_stamp) }
 }
 
+// The browser tells of it by a pointerdown, a mousedown or both, and the first of them counts.
+fn press_pointer(event: PointerEvent) {
+  if event.button == 0 and pointer.spend() { play.press(event.time_stamp) }
+}
+
 pub view Stage() {
-  var released_at: F64? = none
-
-  // A pointer's click has already counted, but a screen reader may send a click and nothing else.
-  fn click(event: PointerEvent) {
-    follows_release = @released_at is some(at) and event.time_stamp - at < longest_click_delay_ms
-    if event.click_count == 0 or not follows_release { play.press(event.time_stamp) }
-  }
-
   <div class="stage" class.open={play.is_open}>
     if not play.is_open {
       <div class="speech" data-longest={temper.longest_remark}>
@@ -36,11 +31,12 @@ pub view Stage() {
       aria-label="Flip the switch on"
       aria-disabled={play.rounds.size == round_count}
       autofocus
-      on.pointerdown={if event.button == 0 { play.press(event.time_stamp) }}
-      on.pointerup={@released_at = event.time_stamp}
+      on.pointerdown={press_pointer(event)}
+      on.mousedown={press_pointer(event)}
       on.keydown={if event.key is " " | "Enter" { press_key(event) }}
       on.keyup={if event.key == " " { event.prevent_default() }}
-      on.click={click(event)}
+      // A pointer's click doesn't get here, but a screen reader may send a click and nothing else.
+      on.click={play.press(event.time_stamp)}
     >
       <Scene session={play.session} phase={play.phase}/>
     </button>
