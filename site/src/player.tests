@@ -21,6 +21,15 @@ pub fn open_muted() -> BrowserTab {
   tab
 }
 
+pub fn open_phone(width: Int, height: Int) -> BrowserTab {
+  tab = open_blank_tab()
+  tab.add_touch_screen()
+  tab.resize(width, height)
+  tab.store(:local, "muted", "true")
+  tab.visit("/")
+  tab
+}
+
 // The box remembers these games, as if they had been played in turn.
 pub fn remember(tab: BrowserTab, games: [Str]) {
   tab.store(:local, "games", json.encode(samples.memory_of(games)))

@@ -1,18 +1,9 @@
 // Where the page is scrolled to, on screens that are too short for it.
-import test_tabs { BrowserTab, css, open_blank_tab, role, wait }
-import ./player { finish_exactly, listed, play_exactly, remember, scoreboard, switch, wake }
+import test_tabs { BrowserTab, css, role, wait }
+import ./player { finish_exactly, listed, open_phone, play_exactly, remember, scoreboard, switch, wake }
 import ./rules/samples { all_long, all_short, zigzag }
 
 with test_tabs
-
-fn open_phone(width: Int, height: Int) -> BrowserTab {
-  tab = open_blank_tab()
-  tab.add_touch_screen()
-  tab.resize(width, height)
-  tab.store(:local, "muted", "true")
-  tab.visit("/")
-  tab
-}
 
 // How many pixels of the page are above the screen.
 fn scrolled(tab: BrowserTab) -> F64 { 0.0 - tab.bounding_box(css(".room")).y }
