@@ -1,6 +1,6 @@
-import test_tabs { BrowserTab, css, role, wait }
+import test_tabs { BrowserTab, css, wait }
 import ./player {
-  finish_exactly, is_lit, listed, open_phone, open_remembering, remember, switch, wake,
+  finish_exactly, is_lit, listed, open_phone, open_remembering, remember, scoreboard, switch, wake,
 }
 import ./rules/samples { all_long, all_short, zigzag }
 
@@ -54,4 +54,78 @@ test "a double click on Back leaves the box asleep, until a later click or a key
   }
 
   expect is_lit(tab)
+}
+
+// Presses the target with a finger or the mouse, and lets go after a while.
+fn hold(tab: BrowserTab, target: Str, is_finger: Bool, time: Duration) {
+  if is_finger {
+    tab.finger_down(target, 20, 10)
+    wait(time)
+    tab.finger_up()
+  } else {
+    tab.hover(target)
+    tab.pointer_down()
+    wait(time)
+    tab.pointer_up()
+  }
+}
+
+// Opens a game, and waits until its report is there.
+fn open_notes(tab: BrowserTab) {
+  tab.press_in(listed(1), "enter")
+  wait(2s)
+}
+
+const start_screen_buttons = [Text(switch), listed(1), Text("Forget me")]
+
+test "the start screen ignores a click or tap that begins within 0.6 seconds of Back, and no other" {
+  set_time_limit(120s)
+  (target, is_finger) = (each(start_screen_buttons), each(false, true))
+  tab = open_remembering([all_long])
+  tab.set_frame_rate(10)
+  expect tab.count(css(".game button")) == start_screen_buttons.size
+  untouched = tab.screen()
+  for (begins, lasts) in [(0ms, 0ms), (300ms, 2s), (599ms, 0ms), (599ms, 100ms), (601ms, 0ms)] {
+    open_notes(tab)
+    hold(tab, "Back", is_finger, 200ms)
+    wait(begins)
+    hold(tab, target, is_finger, lasts)
+    expect (begins, lasts, tab.screen() == untouched) == (begins, lasts, begins < 600ms)
+  }
+}
+
+test "a key or a screen reader works at once after a click on Back" {
+  (target, way) = (each(start_screen_buttons), each("space", "enter", "screen reader"))
+  tab = open_remembering([all_long])
+  untouched = tab.screen()
+  open_notes(tab)
+  tab.click("Back")
+  expect tab.screen() == untouched
+  if way == "screen reader" { tab.fire_event(target, "click") } else { tab.press_in(target, way) }
+  expect tab.screen() != untouched
+}
+
+test "a click works at once after a key on Back, or a click on Start over" {
+  target = each(start_screen_buttons)
+  tab = open_remembering([all_long])
+  untouched = tab.screen()
+  open_notes(tab)
+  if each(true, false) { tab.press_in("Back", "enter") } else { tab.click("Start over") }
+  expect tab.screen() == untouched
+  tab.click(target)
+  expect tab.screen() != untouched
+}
+
+test "Mute works at once after a click on Back, and so does the first press of a game" {
+  tab = open_remembering([all_long])
+  open_notes(tab)
+  tab.click("Back")
+  wake(tab)
+  tab.click(switch)
+  expect scoreboard(tab)[0] == "1 / 40"
+  tab.click("Start over")
+  open_notes(tab)
+  tab.click("Back")
+  tab.click("Mute")
+  expect tab.stored(:local, "muted") == "false"
 }
