@@ -36,6 +36,7 @@ view Page() {
     class.open={play.is_open}
     class.remembers={not @is_stranger}
     on.mount={pointer.watch(element)}
+    on.pointerdown={pointer.note_beginning(event.time_stamp)}
     on.keydown={if event.key == " " and event.target_is_self { stage.press_key(event) }}
   >
     <header>
@@ -58,7 +59,7 @@ view Page() {
     </div>
     if play.transcript is some(transcript) {
       <Notes game={transcript}>
-        <button class="primary" on.click={play.start_over()}>
+        <button class="primary" on.click={close_report(event)}>
           if play.is_looking_back { "Back" } else { "Play again" }
         </button>
         <CopyResult game={transcript}/>
@@ -67,6 +68,12 @@ view Page() {
     }
     <toasts.ToastList/>
   </main>
+}
+
+// The start screen comes up under the pointer, which may be about to press again.
+fn close_report(click: PointerEvent) {
+  play.start_over()
+  if click.click_count > 0 { pointer.rest_from(click.time_stamp) }
 }
 
 view Scoreboard() {

@@ -104,3 +104,9 @@ pub fn open_finished_after(games: [Str], morse: Str) -> BrowserTab {
   finish_exactly(tab, morse)
   tab
 }
+
+// Clicks "Play again" or "Back", and waits until the start screen takes clicks.
+pub fn close_report(tab: BrowserTab, button: Str) {
+  tab.click(button)
+  wait(601ms)
+}

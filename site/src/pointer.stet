@@ -5,12 +5,21 @@ import browser
 // A touch screen may hold a click back, to see whether it's a double tap.
 const longest_click_delay_ms = 500.0
 
+// The second half of a slow double click comes within this.
+const rest_ms = 600.0
+
 // A click or a tap. Once it's spent, its click goes nowhere.
 type Gesture { released_at: F64? = none, is_spent: Bool = false }
 
 // A mouse, a finger and a pen can all be down at once, so each kind has its own latest gesture.
 var gestures = Map<Text, Gesture>()
 var current_kind = ""
+
+// When the latest gesture began.
+var began_at = 0.0
+
+// The start screen ignores a gesture that began before this.
+pub var rest_ends_at = 0.0
 
 // These hear of each event before any control in the room does.
 pub fn watch(room: HTMLElement) {
@@ -52,3 +61,13 @@ pub fn spend() -> Bool {
   edit gesture = @gestures.get(@current_kind) else return false
   not replace(edit gesture.is_spent, true)
 }
+
+// A page test's clock doesn't date the events that `watch` hears, so a handler gives the time.
+pub fn note_beginning(time_stamp: F64) { @began_at = time_stamp }
+
+// Call this on a mousedown, which comes before every gesture's click, and to the same place.
+pub fn ignore_if_begun_before(time_stamp: F64) {
+  if @began_at < time_stamp { _ = spend() }
+}
+
+pub fn rest_from(time_stamp: F64) { @rest_ends_at = time_stamp + rest_ms }

@@ -95,6 +95,7 @@ test "the start screen ignores a click or tap that begins within 0.6 seconds of 
 }
 
 test "a key or a screen reader works at once after a click on Back" {
+  set_time_limit(120s)
   (target, way) = (each(start_screen_buttons), each("space", "enter", "screen reader"))
   tab = open_remembering([all_long])
   untouched = tab.screen()
@@ -106,6 +107,7 @@ test "a key or a screen reader works at once after a click on Back" {
 }
 
 test "a click works at once after a key on Back, or a click on Start over" {
+  set_time_limit(120s)
   target = each(start_screen_buttons)
   tab = open_remembering([all_long])
   untouched = tab.screen()
@@ -117,6 +119,7 @@ test "a click works at once after a key on Back, or a click on Start over" {
 }
 
 test "Mute works at once after a click on Back, and so does the first press of a game" {
+  set_time_limit(120s)
   tab = open_remembering([all_long])
   open_notes(tab)
   tab.click("Back")

@@ -1,6 +1,7 @@
 // The part of the start screen that says which games the box remembers.
 import icons { Icon }
 import ./play
+import ./pointer
 import ./remembered
 import ./rules/memory { PastGame }
 
@@ -9,7 +10,11 @@ pub view Recollection() {
 
   if games.is_empty() { return }
 
-  <section class="recollection" aria-label="What the box remembers">
+  <section
+    class="recollection"
+    aria-label="What the box remembers"
+    on.mousedown={pointer.ignore_if_begun_before(pointer.rest_ends_at)}
+  >
     <p>"It remembers your last {if games.size == 1 { "game" } else { "{games.size} games" }}."</p>
     <ol>
       for i, past in games key i {

@@ -1,7 +1,7 @@
 import test_tabs { BrowserTab, css, role, wait }
 import ./player {
-  finish_exactly, is_lit, listed, open_finished_exactly, open_muted, open_remembering, scoreboard,
-  switch, wake,
+  close_report, finish_exactly, is_lit, listed, open_finished_exactly, open_muted, open_remembering,
+  scoreboard, switch, wake,
 }
 import ./rules/samples { all_long, all_short, drawn_morse, memorized, zigzag }
 
@@ -131,7 +131,7 @@ test "each game opens its own notes, and copies its own result" {
   tab.click("Play again")
   wake(tab)
   finish_exactly(tab, all_long)
-  tab.click("Play again")
+  close_report(tab, "Play again")
   tab.click(listed(2))
   expect scoreboard(tab) == ["40 / 40", "930", "36"]
   expect habit_lines(tab) == [
@@ -140,7 +140,7 @@ test "each game opens its own notes, and copies its own result" {
   ]
   expect copied_result(tab).contains("I scored 930. It remembered 1 of my games.\n")
 
-  tab.click("Back")
+  close_report(tab, "Back")
   tab.click(listed(1))
   expect scoreboard(tab) == ["40 / 40", "447", "40"]
   expect habit_lines(tab)
@@ -154,7 +154,7 @@ test "a game that set the best score doesn't call it new when it's opened again"
   set_time_limit(120s)
   tab = open_finished_exactly(memorized)
   expect tab.texts(css(".best")) == ["A new best: 7,750 points!"]
-  tab.click("Play again")
+  close_report(tab, "Play again")
   tab.click(listed(1))
   expect scoreboard(tab) == ["40 / 40", "7,750", "0"]
   expect tab.texts(css(".habit-card")) == ["I’ve got nothing on you."]
@@ -185,7 +185,7 @@ test "a game opens with a tap on a small phone, and Forget me leaves none to ope
   tab.resize(340, 640)
   wake(tab)
   finish_exactly(tab, zigzag)
-  tab.click("Play again")
+  close_report(tab, "Play again")
   expect tab.texts(css(".recollection li button b")) == ["685 points", "781 points", "497 points"]
   expect not tab.overflows_horizontally(css("html, .room, .desk, .recollection, li"))
   tab.tap(listed(3))
@@ -235,7 +235,7 @@ test "each game opens just as it ended, even once the games that it drew on are 
     for i, ending in endings.last_items(3) {
       tab.click(listed(i + 1))
       expect closing_screen(tab) == ending
-      tab.click("Back")
+      close_report(tab, "Back")
     }
   }
 }
@@ -264,7 +264,7 @@ test "open notes stay open while another tab pushes their game out, and then for
   opened = closing_screen(tab)
   other = open_finished_exactly(zigzag)
   expect closing_screen(tab) == opened and scoreboard(tab)[1] == "685"
-  other.click("Play again")
+  close_report(other, "Play again")
   other.click("Forget me")
   expect closing_screen(tab) == opened
   tab.click("Back")
@@ -316,7 +316,7 @@ test "on any screen, a double click opens a game with the box in view, and nothi
       is_in_view = box.y >= 0.0 and box.y + box.height <= F64(height)
       expect (width, tab.is_visible("Back"), is_in_view) == (width, true, true)
       expect (width, tab.overflows_horizontally(css("html, .room, .notes"))) == (width, false)
-      tab.click("Back")
+      close_report(tab, "Back")
     }
   }
 }

@@ -1,8 +1,8 @@
 import json
 import test_tabs { BrowserTab, css, wait }
 import ./player {
-  finish_exactly, open_awake, open_finished_exactly, open_muted, open_remembering, play_exactly,
-  scoreboard, wake,
+  close_report, finish_exactly, open_awake, open_finished_exactly, open_muted, open_remembering,
+  play_exactly, scoreboard, wake,
 }
 import ./rules/samples { all_long, all_short, memorized, memory_of, zigzag }
 
@@ -166,7 +166,7 @@ test "after Forget me, a memorized list works again, and the best score and muti
   finish_exactly(tab, memorized[1..])
   expect scoreboard(tab) == ["40 / 40", "1,628", "27"]
 
-  tab.click("Play again")
+  close_report(tab, "Play again")
   tab.click("Forget me")
   expect saved_scores(tab).is_empty() and tab.texts(css(".best")) == ["Your best is 7,750 points."]
   expect tab.attribute("Mute", "aria-pressed") == "true"
@@ -185,7 +185,7 @@ test "games that another tab forgets are used to the end of this one, and don't 
 
   first.click("Play again")
   wake(first)
-  second.click("Play again")
+  close_report(second, "Play again")
   second.click("Forget me")
   finish_exactly(first, all_long)
   expect scoreboard(first)[2] == "40" and saved_scores(first) == [(400, 40)]
@@ -201,7 +201,7 @@ test "Forget me works on a full device" {
   tab.set_storage_full(true)
   wake(tab)
   finish_exactly(tab, all_long)
-  tab.click("Play again")
+  close_report(tab, "Play again")
   tab.click("Forget me")
   expect greeting(tab) == "Oh. It’s you."
   tab.reload()
