@@ -10,12 +10,18 @@ import threading
 import time
 import unittest
 
+BUTTONS = {"left": 1, "right": 2, "middle": 4}
+
 # A press can be dated ahead, so that a game needn't take its minute.
 PRESS = """(timeStamp => {
     const press = new KeyboardEvent('keydown', { key: ' ', bubbles: true, cancelable: true })
     Object.defineProperty(press, 'timeStamp', { value: timeStamp })
     document.querySelector('#switch').dispatchEvent(press)
 })"""
+
+
+def sleep_until(moment):
+    time.sleep(max(0, moment - time.time()))
 
 
 class QuietHandler(http.server.SimpleHTTPRequestHandler):
@@ -102,6 +108,29 @@ class PageTest(unittest.TestCase):
     def press_space(self, **params):
         for kind in ["keyDown", "keyUp"]:
             self.call("Input.dispatchKeyEvent", type=kind, key=" ", code="Space", **params)
+
+    def middle_of(self, selector):
+        [box] = self.read(selector, "getBoundingClientRect().toJSON()")
+        return {"x": box["x"] + box["width"] / 2, "y": box["y"] + box["height"] / 2}
+
+    def use_mouse(self, point, steps):
+        """Each step is a time and a button, which goes down if it's up, and up if it's down."""
+        held = 0
+        for timestamp, button in steps:
+            held ^= BUTTONS[button]
+            kind = "mousePressed" if held & BUTTONS[button] else "mouseReleased"
+            state = {"button": button, "buttons": held, "clickCount": 1, **point}
+            self.call("Input.dispatchMouseEvent", type=kind, timestamp=timestamp, **state)
+
+    def touch(self, timestamp, *points):
+        """Puts a finger on the point, or lifts it if there's none."""
+        touch = {"type": "touchStart" if points else "touchEnd", "touchPoints": points}
+        self.call("Input.dispatchTouchEvent", timestamp=timestamp, **touch)
+
+    def settle(self):
+        """Waits until the page has heard all that was sent, and has drawn it."""
+        frames = "new Promise(done => requestAnimationFrame(() => requestAnimationFrame(done)))"
+        self.call("Runtime.evaluate", expression=frames, awaitPromise=True)
 
     def play(self, waits):
         """Wakes the box, and plays a round after each of these waits, in seconds."""

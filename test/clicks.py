@@ -6,33 +6,8 @@ import unittest
 
 from chromium import PageTest
 
-BUTTONS = {"left": 1, "right": 2, "middle": 4}
-
 
 class Clicks(PageTest):
-    def middle_of(self, selector):
-        [box] = self.read(selector, "getBoundingClientRect().toJSON()")
-        return {"x": box["x"] + box["width"] / 2, "y": box["y"] + box["height"] / 2}
-
-    def use_mouse(self, point, steps):
-        """Each step is a time and a button, which goes down if it's up, and up if it's down."""
-        held = 0
-        for timestamp, button in steps:
-            held ^= BUTTONS[button]
-            kind = "mousePressed" if held & BUTTONS[button] else "mouseReleased"
-            state = {"button": button, "buttons": held, "clickCount": 1, **point}
-            self.call("Input.dispatchMouseEvent", type=kind, timestamp=timestamp, **state)
-
-    def touch(self, timestamp, *points):
-        """Puts a finger on the point, or lifts it if there's none."""
-        touch = {"type": "touchStart" if points else "touchEnd", "touchPoints": points}
-        self.call("Input.dispatchTouchEvent", timestamp=timestamp, **touch)
-
-    def settle(self):
-        """Waits until the page has heard all that was sent, and has drawn it."""
-        frames = "new Promise(done => requestAnimationFrame(() => requestAnimationFrame(done)))"
-        self.call("Runtime.evaluate", expression=frames, awaitPromise=True)
-
     def wake(self):
         """Returns when the first wait will begin. What follows is dated ahead, and needn't wait."""
         self.open("localStorage.muted = true")

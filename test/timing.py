@@ -4,11 +4,7 @@ import random
 import time
 import unittest
 
-from chromium import PageTest
-
-
-def sleep_until(moment):
-    time.sleep(max(0, moment - time.time()))
+from chromium import PageTest, sleep_until
 
 
 class Timing(PageTest):
