@@ -1,9 +1,15 @@
 #!/usr/bin/env -S python3 -B
 """A page test skips animations, so its report is never still appearing."""
+import itertools
 import time
 import unittest
 
 from chromium import PageTest, sleep_until
+
+ARRIVAL = "document.querySelector('.notes').getAnimations()[0]"
+
+# All that the report's buttons can change.
+SHOWN = "document.body.innerText + [...document.querySelectorAll('th')].map(th => th.ariaSort)"
 
 
 class Report(PageTest):
@@ -24,6 +30,84 @@ class Report(PageTest):
         self.click(resting, off_at + 1)
         sleep_until(off_at + 3)
         self.assertEqual(self.read(".summary strong, .best"), ["40 of 40", "A new best: 447 points!"])
+        self.click(self.middle_of(".notes .primary"), time.time())
+        self.wait_for(".instructions")
+
+    def open_notes(self):
+        self.open()
+        self.evaluate("document.querySelector('.recollection li button').click()")
+        self.wait_for(".notes")
+
+    def stop_arrival_at(self, share):
+        self.evaluate(f"""{{
+            const arrival = {ARRIVAL}
+            arrival.pause()
+            arrival.currentTime = {share} * arrival.effect.getComputedTiming().endTime
+        }}""")
+        self.settle()
+
+    def end_arrival(self):
+        self.evaluate(f"{ARRIVAL}?.finish()")
+        self.settle()
+
+    def press(self, way, point, is_down, timestamp=None):
+        timestamp = timestamp or time.time()
+        if way == "finger":
+            return self.touch(timestamp, *[point] * is_down)
+        kind = "mousePressed" if is_down else "mouseReleased"
+        button = {"button": "left", "clickCount": 1, **point}
+        self.call("Input.dispatchMouseEvent", type=kind, timestamp=timestamp, **button)
+
+    def assert_ignored(self, shown):
+        self.settle()
+        self.assertEqual(self.evaluate(SHOWN), shown)
+
+        # Otherwise the next Space would press the button.
+        self.assertEqual(self.read(".notes :focus"), [])
+
+    def test_no_button_takes_a_press_that_began_before_the_report_had_fully_appeared(self):
+        self.set_screen(1280, 1400, is_phone=False)
+        self.open_remembering("-" * 40)
+        self.open_notes()
+        count = len(self.read(".notes button"))
+        self.assertEqual(count, 5)
+        for index, way in itertools.product(range(count), ["mouse", "finger"]):
+            with self.subTest(index=index, way=way):
+                self.open_notes()
+                self.evaluate(f"document.querySelectorAll('.notes button')[{index}].id = 'tried'")
+                before = self.evaluate(SHOWN)
+                for share in [0, 0.7, 0.99]:
+                    self.stop_arrival_at(share)
+                    point = self.middle_of("#tried")
+                    self.press(way, point, True)
+                    self.press(way, point, False)
+                    self.assert_ignored(before)
+
+                # One is let go afterward, and a busy page doesn't hear of the next until then.
+                made_at = time.time()
+                self.press(way, point, True)
+                self.end_arrival()
+                self.press(way, point, False)
+                self.press(way, point, True, made_at)
+                self.press(way, point, False, made_at)
+                self.assert_ignored(before)
+
+                self.press(way, point, True)
+                self.press(way, point, False)
+                self.wait_until(f"{SHOWN} != {before!r}")
+
+    def test_keys_work_while_the_report_appears_and_clicks_do_if_it_appears_at_once(self):
+        self.open_remembering("-" * 40)
+        self.open_notes()
+        self.stop_arrival_at(0)
+        self.evaluate("document.querySelector('.notes .primary').focus()")
+        self.press_space()
+        self.wait_for(".instructions")
+
+        still = [{"name": "prefers-reduced-motion", "value": "reduce"}]
+        self.call("Emulation.setEmulatedMedia", features=still)
+        self.open_notes()
+        self.settle()
         self.click(self.middle_of(".notes .primary"), time.time())
         self.wait_for(".instructions")
 
