@@ -23,6 +23,7 @@ The page is HTML and SVG, written in Stet. Stet's pages are experimental, and th
 - **Start over doesn't ask, and a reload drops the game or closes its report.** An unfinished game can't be brought back. A finished one can be opened for as long as it's remembered.
 - **"Play again", "Back", "Start over" and opening a remembered game each show the page from its top.** It never scrolls by itself during play.
 - **For 0.6 seconds after a click or tap on "Play again" or "Back",** no click or tap wakes the box, opens a game or forgets anything. That goes by when it begins, however late it's let go. Keys work at once.
+- **The report's buttons ignore a click or tap that begins before it has fully appeared.** That's 1.1 seconds after the lid opens, for a remembered game too, or at once with reduced motion. Keys don't wait.
 - **The report judges a habit by the whole game,** and not by how it ended. Only one that was kept no more than half the time in this game "didn’t hold over the whole game".
 - **Only a habit that betrayed you gets a card.** There are three at most, in the report's order, and each gives its habit and its count as the report does. A cue is drawn as it was played, oldest on the left, then an arrow and the wait that follows. Blind guesses get no card. If no habit betrayed you, one card says "I’ve got nothing on you."
 - **A remark hides none of the game.** It's whole, and clear of the bulb, the switch, the finger and the scoreboard, from 340 pixels wide, on a phone on its side, and with text up to 24 pixels. There's always room for the longest, so from the waking until the lid opens, the box stays in one place.

@@ -6,7 +6,16 @@ import unittest
 
 from chromium import PageTest, sleep_until
 
-ARRIVAL = "document.querySelector('.notes').getAnimations()[0]"
+# Notes when the report's animation starts and ends, in seconds since 1970.
+TIME_ARRIVAL = """new MutationObserver((_, observer) => {
+    const notes = document.querySelector('.notes')
+    if (!notes) return
+    observer.disconnect()
+    notes.getAnimations()[0]?.ready.then(({ startTime, effect }) => {
+        const times = [startTime, startTime + effect.getComputedTiming().endTime]
+        window.arrival = times.map(time => (performance.timeOrigin + time) / 1000)
+    })
+}).observe(document, { childList: true, subtree: true })"""
 
 # All that the report's buttons can change.
 SHOWN = "document.body.innerText + [...document.querySelectorAll('th')].map(th => th.ariaSort)"
@@ -34,24 +43,14 @@ class Report(PageTest):
         self.wait_for(".instructions")
 
     def open_notes(self):
-        self.open()
+        self.open(TIME_ARRIVAL)
         self.evaluate("document.querySelector('.recollection li button').click()")
         self.wait_for(".notes")
 
-    def stop_arrival_at(self, share):
-        self.evaluate(f"""{{
-            const arrival = {ARRIVAL}
-            arrival.pause()
-            arrival.currentTime = {share} * arrival.effect.getComputedTiming().endTime
-        }}""")
-        self.settle()
+        # The box would cover the buttons as it slid aside.
+        self.evaluate("document.querySelector('.game').getAnimations()[0]?.finish()")
 
-    def end_arrival(self):
-        self.evaluate(f"{ARRIVAL}?.finish()")
-        self.settle()
-
-    def press(self, way, point, is_down, timestamp=None):
-        timestamp = timestamp or time.time()
+    def press(self, way, point, is_down, timestamp):
         if way == "finger":
             return self.touch(timestamp, *[point] * is_down)
         kind = "mousePressed" if is_down else "mouseReleased"
@@ -76,30 +75,27 @@ class Report(PageTest):
                 self.open_notes()
                 self.evaluate(f"document.querySelectorAll('.notes button')[{index}].id = 'tried'")
                 before = self.evaluate(SHOWN)
-                for share in [0, 0.7, 0.99]:
-                    self.stop_arrival_at(share)
+                self.wait_until("!!window.arrival")
+                start, end = self.evaluate("arrival")
+
+                # It's invisible for the first. The second is let go afterward, and a busy page
+                # doesn't hear of the third until then.
+                early = [(start, start), (start + 0.7, end + 0.1), (end - 0.05, end - 0.05)]
+                for down_at, up_at in early:
                     point = self.middle_of("#tried")
-                    self.press(way, point, True)
-                    self.press(way, point, False)
+                    self.press(way, point, True, down_at)
+                    sleep_until(up_at)
+                    self.press(way, point, False, up_at)
                     self.assert_ignored(before)
 
-                # One is let go afterward, and a busy page doesn't hear of the next until then.
-                made_at = time.time()
-                self.press(way, point, True)
-                self.end_arrival()
-                self.press(way, point, False)
-                self.press(way, point, True, made_at)
-                self.press(way, point, False, made_at)
-                self.assert_ignored(before)
-
-                self.press(way, point, True)
-                self.press(way, point, False)
+                sleep_until(end + 0.6)
+                for is_down in [True, False]:
+                    self.press(way, point, is_down, time.time())
                 self.wait_until(f"{SHOWN} != {before!r}")
 
     def test_keys_work_while_the_report_appears_and_clicks_do_if_it_appears_at_once(self):
         self.open_remembering("-" * 40)
         self.open_notes()
-        self.stop_arrival_at(0)
         self.evaluate("document.querySelector('.notes .primary').focus()")
         self.press_space()
         self.wait_for(".instructions")

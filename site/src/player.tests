@@ -79,17 +79,20 @@ pub fn play_exactly(tab: BrowserTab, waits_ms: [Size]) {
 // Mostly short-short-long, with a few slips.
 pub const sample_game = "..-..-.--..-..-.-..-..--..-..-.-..-..-.."
 
+// Once the lid is open, the report's buttons work after this, even at two frames a second.
+pub const report_arrival = 2200ms
+
 pub fn open_finished(morse: Str) -> BrowserTab {
   tab = open_awake()
   play(tab, morse)
-  wait(1s)
+  wait(1s + report_arrival)
   tab
 }
 
 // Here "." is just 500 ms and "-" is 1,500 ms, so the score is exact too.
 pub fn finish_exactly(tab: BrowserTab, morse: Str) {
   play_exactly(tab, samples.waits_ms(morse))
-  wait(2s)
+  wait(2s + report_arrival)
 }
 
 pub fn open_finished_exactly(morse: Str) -> BrowserTab {
@@ -103,6 +106,12 @@ pub fn open_finished_after(games: [Str], morse: Str) -> BrowserTab {
   wake(tab)
   finish_exactly(tab, morse)
   tab
+}
+
+// Clicks a game in the list, and waits until its report takes clicks.
+pub fn open_listed(tab: BrowserTab, place: Int) {
+  tab.click(listed(place))
+  wait(report_arrival)
 }
 
 // Clicks "Play again" or "Back", and waits until the start screen takes clicks.

@@ -65,9 +65,12 @@ pub fn spend() -> Bool {
 // A page test's clock doesn't date the events that `watch` hears, so a handler gives the time.
 pub fn note_beginning(time_stamp: F64) { @began_at = time_stamp }
 
-// Call this on a mousedown, which comes before every gesture's click, and to the same place.
-pub fn ignore_if_begun_before(time_stamp: F64) {
-  if @began_at < time_stamp { _ = spend() }
+// A mousedown comes before every gesture's click, and to the same place. It would also give the
+// button the focus, so that the next Space pressed it.
+pub fn ignore_if_begun_before(time_stamp: F64, mousedown: PointerEvent) {
+  if @began_at >= time_stamp { return }
+  _ = spend()
+  mousedown.prevent_default()
 }
 
 pub fn rest_from(time_stamp: F64) { @rest_ends_at = time_stamp + rest_ms }

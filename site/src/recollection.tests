@@ -1,7 +1,7 @@
 import test_tabs { BrowserTab, css, role, wait }
 import ./player {
-  close_report, finish_exactly, is_lit, listed, open_finished_exactly, open_muted, open_remembering,
-  scoreboard, switch, wake,
+  close_report, finish_exactly, is_lit, listed, open_finished_exactly, open_listed, open_muted,
+  open_remembering, scoreboard, switch, wake,
 }
 import ./rules/samples { all_long, all_short, drawn_morse, memorized, zigzag }
 
@@ -132,7 +132,7 @@ test "each game opens its own notes, and copies its own result" {
   wake(tab)
   finish_exactly(tab, all_long)
   close_report(tab, "Play again")
-  tab.click(listed(2))
+  open_listed(tab, 2)
   expect scoreboard(tab) == ["40 / 40", "930", "36"]
   expect habit_lines(tab) == [
     "After long, you go long. 36 hits in 36 bets",
@@ -141,7 +141,7 @@ test "each game opens its own notes, and copies its own result" {
   expect copied_result(tab).contains("I scored 930. It remembered 1 of my games.\n")
 
   close_report(tab, "Back")
-  tab.click(listed(1))
+  open_listed(tab, 1)
   expect scoreboard(tab) == ["40 / 40", "447", "40"]
   expect habit_lines(tab)
     == ["Given the choice, you go short. 38 hits in 38 bets", "Blind guesses 2 hits in 2 bets"]
@@ -233,7 +233,7 @@ test "each game opens just as it ended, even once the games that it drew on are 
     endings.push(closing_screen(tab))
     tab.reload()
     for i, ending in endings.last_items(3) {
-      tab.click(listed(i + 1))
+      open_listed(tab, i + 1)
       expect closing_screen(tab) == ending
       close_report(tab, "Back")
     }
@@ -249,7 +249,7 @@ test "a game that drew on a forgotten one opens as it ended, and doesn't bring t
   ending = closing_screen(tab)
   tab.reload()
   expect lines(tab) == ["It remembers your last game.", "930 points caught 36 times"]
-  tab.click(listed(1))
+  open_listed(tab, 1)
   expect closing_screen(tab) == ending
 
   // Only the forgotten game had short waits.
@@ -260,7 +260,7 @@ test "a game that drew on a forgotten one opens as it ended, and doesn't bring t
 test "open notes stay open while another tab pushes their game out, and then forgets the rest" {
   set_time_limit(120s)
   tab = open_remembering([all_long, zigzag, zigzag])
-  tab.click(listed(1))
+  open_listed(tab, 1)
   opened = closing_screen(tab)
   other = open_finished_exactly(zigzag)
   expect closing_screen(tab) == opened and scoreboard(tab)[1] == "685"
@@ -316,6 +316,7 @@ test "on any screen, a double click opens a game with the box in view, and nothi
       is_in_view = box.y >= 0.0 and box.y + box.height <= F64(height)
       expect (width, tab.is_visible("Back"), is_in_view) == (width, true, true)
       expect (width, tab.overflows_horizontally(css("html, .room, .notes"))) == (width, false)
+      wait(100ms)  // With reduced motion, the report only has to be drawn.
       close_report(tab, "Back")
     }
   }

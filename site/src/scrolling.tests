@@ -1,6 +1,8 @@
 // Where the page is scrolled to, on screens that are too short for it.
 import test_tabs { BrowserTab, css, role, wait }
-import ./player { finish_exactly, listed, open_phone, play_exactly, remember, scoreboard, switch, wake }
+import ./player {
+  finish_exactly, listed, open_phone, play_exactly, remember, scoreboard, switch, wake,
+}
 import ./rules/samples { all_long, all_short, zigzag }
 
 with test_tabs

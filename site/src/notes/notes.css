@@ -36,8 +36,9 @@ h3 { font-size: 1.35rem }
 strong { color: var(--caught) }
 .explanation { margin: 0.2rem 0 0.75rem; color: var(--ink-faint); font-size: 0.875rem }
 
+/* Its times are in notes.stet, which ignores clicks until it's over. */
 @media (prefers-reduced-motion: no-preference) {
-  .notes { animation: arrive 600ms 500ms ease-out backwards }
+  .notes { animation: arrive ease-out backwards }
 }
 
 @keyframes arrive {

@@ -1,15 +1,39 @@
 // The closing report, on a sheet of the box's notepaper.
+import ../pointer
 import ../rules/report
 import ../rules/transcript { Transcript }
 import ./habits { Habits }
 import ./standings { Standings }
 import ./wording
 
+// The sheet waits for the lid, and then fades in.
+const delay_ms = 500.0
+const fade_ms = 600.0
+
 // Its children are the buttons that go under the verdict.
 pub view Notes(game: Transcript, children: view()) {
   live hits = report.total_hits(game.rounds)
 
-  <article class="notes light" aria-label="The box’s notes">
+  // A click or tap that begins before this is made without a good look at the buttons.
+  var in_full_view_at = F64.infinity()
+
+  task time_arrival {
+    drawn_at = await Window.next_frame()
+    @in_full_view_at = if Window.matches_media("(prefers-reduced-motion: no-preference)") {
+      // The animation doesn't start until that frame is done, which takes a slow phone a while.
+      (await Window.next_frame()) + delay_ms + fade_ms
+    } else {
+      drawn_at
+    }
+  }
+
+  <article
+    class="notes light"
+    aria-label="The box’s notes"
+    style.animation-delay="{delay_ms}ms"
+    style.animation-duration="{fade_ms}ms"
+    on.mousedown={pointer.ignore_if_begun_before(@in_full_view_at, event)}
+  >
     <header>
       <h2>{wording.verdict(@hits)}</h2>
       <p class="summary">
