@@ -14,14 +14,14 @@ The page is HTML and SVG, written in Stet. Stet's pages are experimental, and th
 
 - **A wait is timed from when the switch goes off,** and not from the last press. That's what the needle shows, and it leaves both choices open in every round. But the switch stays on longer after some rounds than others, so a steady beat may be read as a mix of short and long. There's no pause, so walking away is just a long wait.
 - **The first press only wakes the box.** It has no wait before it to guess, so it isn't one of the forty, and earns nothing.
-- **A click or tap on the box is one press, made as the left button or the finger goes down,** whatever other button is held. It presses nothing else when it's let go. So a swipe that starts on the box is a press too.
+- **A click or tap on the box is one press, made as the left button or the finger goes down,** whatever other button is held. So a swipe that starts on the box is a press too. It presses nothing else when it's let go, and a screen reader's click counts as well.
 - **A predictor's record** is how many earlier presses it got right, in this game and the remembered ones, whether or not it was being followed. A tie goes to the simplest. There are six: your favorite wait, what follows your last one, two, three or four waits, and how you react to being caught or getting away.
 - **A habit** has to have been kept at least twice, and more often than not. With none to go on, the box guesses short. A habit *betrays* you when the box bets on it and is right, and the report lists those that it bet on.
 - **The finger has a tell.** It lurks in the same way whatever the guess, and pounces about a third of a second before it expects you. For a stranger, it stays in for two rounds. It comes further out the more its predictor's right answers outnumber its wrong ones, even on a blind guess. If you stall to read the pounce, it learns to come later, but still gives you that third of a second.
 - **The pounce can be read,** so a quick player can see it and take the other wait. Watching the finger is a fair skill, and it limits itself, since a box that keeps losing stops coming out. The finger stays in until the press whenever the best predictor has been right no more often than wrong in this game, once its head start is added.
 - **Nothing is random,** so with the same games remembered, the same waits always meet the same guesses.
 - **Start over doesn't ask, and a reload drops the game or closes its report.** An unfinished game can't be brought back. A finished one can be opened for as long as it's remembered.
-- **"Play again", "Back", "Start over" and opening a remembered game each show the page from its top.** It never scrolls by itself during play.
+- **"Play again", "Back", "Start over" and opening a remembered game each show the page from its top.** It never scrolls by itself during play. Waking the box puts the instructions away, though, and if that leaves the page too short for where you'd scrolled to, you're left at its foot.
 - **For 0.6 seconds after a click or tap on "Play again" or "Back",** no click or tap wakes the box, opens a game or forgets anything. That goes by when it begins, however late it's let go. Keys work at once.
 - **The report's buttons ignore a click or tap that begins before it has fully appeared.** That's 1.1 seconds after the lid opens, for a remembered game too, or at once with reduced motion. Keys don't wait.
 - **The report judges a habit by the whole game,** and not by how it ended. Only one that was kept no more than half the time in this game "didn’t hold over the whole game".
@@ -36,7 +36,7 @@ The page is HTML and SVG, written in Stet. Stet's pages are experimental, and th
 - **A habit's evidence is added up** over the remembered games and this one. A cue never reaches from one game into the next, but the recent waits that tell the finger when to expect you do.
 - **Each predictor comes in with its right answers** from those games, as they were scored at the time. Its lead there, of right answers over wrong, gives the finger a head start of 0 to 3. The line that names the followed predictor still appears after the first round.
 - **The report counts this game alone.** What comes from earlier games is said separately, as "Came in with 38 of 40" or "In earlier games, 22 out of 26".
-- **"Forget me" erases the games at once,** without asking. Your best score and muting stay.
+- **"Forget me" erases the games at once,** without asking, and can't be undone. Your best score and muting stay. It doesn't reach a game that's under way in another tab, whose notes may then quote totals from forgotten games.
 - **If any of what's kept can't be read, you're a stranger.** If a game can't be saved, play goes on, and that game isn't remembered.
 
 It has limits. The box takes everyone at one browser for the same player. After "Forget me", a memorized list of waits works again. A tab that's still running the page from before notes were kept drops them from every game when it saves one. And a browser that's killed can lose its last minute of saves, whether that was a game or a "Forget me".
@@ -90,7 +90,10 @@ These hold for every game. They're about the game's rules and figures: what the 
 - Which habit a predictor prefers when it has several, and when the finger expects the press. Whole games, a stranger's and five in a row, are compared with a plain model of the box, in `rules/model.tests`.
 - The finger's path to the switch, what a catch earns while it's on its way, how long the box takes to wake, and the comparison with a coin.
 - That the face, the remarks and the tape don't give the sealed guess away.
-- That each key, click or tap counts once, at the time when it was made, even on a busy page.
+- That each key, click or tap counts once, at the time when it was made, even on a busy page. Two mouse buttons are tried in every order.
+- That stray clicks are ignored. Every button on the start screen and in the report is clicked and tapped too soon, and then in good time.
+- That each new screen starts at the top of the page, and that play doesn't scroll it.
+- That a remark hides nothing and doesn't move the box, on nine screens with three sizes of text.
 - Keeping the best score, and that a report calls only its own score a new best. Page tests check that after every event.
 - Keeping and forgetting games: through a reload or the Back button, in two tabs at once, with damaged text and with full storage.
 - Opening a remembered game: by mouse, touch and keyboard, while another tab pushes it out or forgets it, and beside a game that has no notes. In eighteen drawn games, each opens with the same words and figures that it ended with, for as long as it's listed.
@@ -109,6 +112,7 @@ It's all in site/src. The scripts in test/ drive the built site in Chromium, for
 |-|-|
 | `rules/` | The game, with no vars or views. Start at `game.stet`. |
 | `play.stet` | The page's state, and its clock |
+| `pointer.stet` | Which clicks and taps count |
 | `remembered.stet`, `recollection.stet` | The games that are kept in the browser, and their buttons on the start screen |
 | `app.stet`, `stage.stet`, `tape.stet` | The page, the button that the box is, and the tape of rounds |
 | `scene/` | The drawing of the box |

@@ -73,7 +73,7 @@ view Page() {
 // The start screen comes up under the pointer, which may be about to press again.
 fn close_report(click: PointerEvent) {
   play.start_over()
-  if click.click_count > 0 { pointer.rest_from(click.time_stamp) }
+  pointer.rest_after(click)
 }
 
 view Scoreboard() {

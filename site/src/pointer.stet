@@ -73,4 +73,7 @@ pub fn ignore_if_begun_before(time_stamp: F64, mousedown: PointerEvent) {
   mousedown.prevent_default()
 }
 
-pub fn rest_from(time_stamp: F64) { @rest_ends_at = time_stamp + rest_ms }
+// A key's click starts no rest, since no pointer is about to press again.
+pub fn rest_after(click: PointerEvent) {
+  if click.click_count > 0 { @rest_ends_at = click.time_stamp + rest_ms }
+}
