@@ -62,6 +62,21 @@ class Remarks(PageTest):
                     places.append(self.box())
                 self.assertEqual(places, [places[0]] * 3)
 
+    def test_the_page_stays_where_it_was_scrolled_to_as_remarks_grow_and_shrink(self):
+        self.set_screen(360, 500, text=24)
+        for scrolled in [205, 235, 265]:
+            self.open("localStorage.muted = true")
+            self.evaluate(f"scrollTo(0, {scrolled})")
+            self.settle()
+            self.press_space()
+            self.wait_for_remark("Go on, then. Short wait, or long?")
+            self.settle()
+            self.assertEqual(self.evaluate("scrollY"), scrolled)
+            self.press_space()
+            self.wait_for(".played")
+            self.settle()
+            self.assertEqual(self.evaluate("scrollY"), scrolled)
+
     def look_on_every_screen(self, places):
         """The box has to be in view, and where `places` says that it was on that screen."""
         [words] = self.read(".remark")
