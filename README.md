@@ -27,7 +27,11 @@ The page is HTML and SVG, written in Stet. Stet's pages are experimental, and th
 - **The report judges a habit by the whole game,** and not by how it ended. Only one that was kept no more than half the time in this game "didn’t hold over the whole game".
 - **Only a habit that betrayed you gets a card.** There are three at most, in the report's order, and each gives its habit and its count as the report does. A cue is drawn as it was played, oldest on the left, then an arrow and the wait that follows. Blind guesses get no card. If no habit betrayed you, one card says "I’ve got nothing on you."
 - **A remark hides none of the game.** It's whole, and clear of the bulb, the switch, the finger and the scoreboard, from 340 pixels wide, on a phone on its side, and with text up to 24 pixels. There's always room for the longest, so from the waking until the lid opens, the box stays in one place.
-- **The predictors' table stays a table on a phone.** Down to 340 pixels wide, it has one row of headings and one row for each predictor, and doesn't scroll sideways.
+- **The predictors' table stays a table on a phone.** Down to 340 pixels wide with ordinary text, it has one row of headings and one row for each predictor, and doesn't scroll sideways.
+- **The 0.6 seconds doesn't hold up "Mute" or a screen reader,** and "Start over" doesn't start it.
+- **On a phone on its side, the box sits at the top.**
+
+Enlarged text has three limits. On a narrow phone, or one on its side, the scoreboard can run off the right edge: at 360 by 740 with 24-pixel text, a four-digit score cuts off the "Caught" heading. The predictors' table can scroll sideways. And the box can shift a few pixels as it's woken.
 
 ## What it remembers
 
