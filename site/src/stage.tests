@@ -1,5 +1,5 @@
 import test_tabs { BrowserTab, css, role, wait }
-import ./player { is_lit, open_awake, play_exactly, scoreboard, switch }
+import ./player { is_lit, open_awake, open_phone, play_exactly, scoreboard, switch }
 
 with test_tabs
 
@@ -129,4 +129,21 @@ test "each way of pressing plays one round, whichever came before it" {
     wait(2s)
     expect (gesture, scoreboard(tab)[0]) == (gesture, "{i + 1} / 40")
   }
+}
+
+test "a second thumb on the box is a second press, and lifting them is none" {
+  (lifted_first, lifted_last) = each((1, 2), (2, 1))
+  tab = open_phone(390, 844)
+  tab.tap(switch)
+  wait(1200ms + 500ms)
+  tab.finger_down(switch, 100, 150, finger: 1)
+  wait(800ms)
+  tab.finger_down(switch, 250, 150, finger: 2)
+  wait(800ms)
+  tab.finger_up(finger: lifted_first)
+  wait(600ms)
+  tab.finger_up(finger: lifted_last)
+  wait(1s)
+  expect scoreboard(tab) == ["2 / 40", "60", "2"]
+  expect tab.count(css(".played")) == 2 and tab.count(css(".played .short:last-child")) == 2
 }

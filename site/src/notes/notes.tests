@@ -38,6 +38,22 @@ test "the report lists each habit, with how often and where it betrayed the play
   expect marked_rounds(tab, 1, ".won") == [16, 18, 21, 28, 31, 33, 36, 39]
 }
 
+test "the heading follows the times caught" {
+  set_time_limit(120s)
+  (morse, points, caught, heading) = each(
+    ("--..-.--...--.--...-.---................", "5,365", "13", "You know the box."),
+    ("--..-.--...--.--...-.--.................", "5,138", "14", "You’re a slippery one."),
+    ("--..-.--...--.---.-.-.-.-.-.-.-.-.-.-.-.", "3,830", "20", "You could pass for a coin."),
+    ("--..-.--...--.--........................", "3,980", "21", "You could pass for a coin."),
+    ("--..-.--...--...........................", "3,050", "26", "You have your tells."),
+    ("--..-.--...-----------------------------", "2,840", "27", "You’re a creature of habit."),
+    ("--..-.----------------------------------", "1,830", "32", "You’re a creature of habit."),
+    ("--..-.-.................................", "1,620", "33", "You’re an open book."),
+  )
+  tab = open_finished_exactly(morse)
+  expect scoreboard(tab) == ["40 / 40", points, caught] and tab.texts(css("h2")) == [heading]
+}
+
 test "the rounds that Four back guessed are listed under its habits, and not as blind guesses" {
   set_time_limit(120s)
   tab = open_finished("----.".repeat(8))
