@@ -36,7 +36,7 @@ view Page() {
     class.open={play.is_open}
     class.remembers={not @is_stranger}
     on.mount={pointer.watch(element)}
-    on.pointerdown={pointer.note_beginning(event.time_stamp)}
+    on.pointerdown={pointer.date(event)}
     on.keydown={if event.key == " " and event.target_is_self { stage.press_key(event) }}
   >
     <header>
@@ -70,7 +70,6 @@ view Page() {
   </main>
 }
 
-// The start screen comes up under the pointer, which may be about to press again.
 fn close_report(click: PointerEvent) {
   play.start_over()
   pointer.rest_after(click)

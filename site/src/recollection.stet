@@ -13,7 +13,7 @@ pub view Recollection() {
   <section
     class="recollection"
     aria-label="What the box remembers"
-    on.mousedown={pointer.ignore_if_begun_before(pointer.rest_ends_at, event)}
+    on.mousedown={pointer.guard_start_screen(event)}
   >
     <p>"It remembers your last {if games.size == 1 { "game" } else { "{games.size} games" }}."</p>
     <ol>

@@ -11,10 +11,8 @@ pub fn press_key(event: KeyEvent) {
   if not event.repeat { play.press(event.time_stamp) }
 }
 
-// The browser tells of it by a pointerdown, a mousedown or both, and the first of them counts.
 fn press_pointer(event: PointerEvent) {
-  if event.button != 0 or not pointer.spend() { return }
-  if event.time_stamp >= pointer.rest_ends_at { play.press(event.time_stamp) }
+  if pointer.presses_switch(event) { play.press(event.time_stamp) }
 }
 
 pub view Stage() {

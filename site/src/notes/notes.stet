@@ -32,7 +32,7 @@ pub view Notes(game: Transcript, children: view()) {
     aria-label="The box’s notes"
     style.animation-delay="{delay_ms}ms"
     style.animation-duration="{fade_ms}ms"
-    on.mousedown={pointer.ignore_if_begun_before(@in_full_view_at, event)}
+    on.mousedown={pointer.guard_report(event, @in_full_view_at)}
   >
     <header>
       <h2>{wording.verdict(@hits)}</h2>
