@@ -67,8 +67,8 @@ These hold for every game. They're about the game's rules and figures: what the 
 
 - **A press is recorded as it happened.** A press during a wait adds exactly one round, timed from when the switch went off. Any other press plays no round. A game ends after the fortieth, and never before. (`rules/session.stet`)
 - **A round is worth 10 to 30 points if you're caught.** If not, it's 100, and 25 more for each further escape in a row, up to 200. The switch stays on for a hundredth of a second a point, and the score climbs at that rate. It never falls, and whenever the switch is off, it's the sum of the rounds. (`rules/chase.stet`, `rules/session.stet`)
-- **The finger grows bolder as the box does better.** Its boldness is the followed predictor's right answers less its wrong ones in this game, plus its head start, kept between 0 and 3. It's 0 in a stranger's first two rounds, and whenever that predictor has three more wrong than right. That the finger stays in at 0 is only tested. (`rules/guess.stet`)
-- **The finger is there waiting.** At a boldness of 3, a press of the guessed kind finds the finger at the switch and earns 10 points, unless it's over 100 ms sooner than expected. Working out when to expect it is only tested. (`rules/chase.stet`, `scene/pose.stet`)
+- **The finger comes further as the box does better.** The box's confidence is the followed predictor's right answers less its wrong ones in this game, plus its head start, kept between 0 and 3. It's 0 in a stranger's first two rounds, and whenever that predictor has three more wrong than right. That the finger stays in at 0 is only tested. (`rules/guess.stet`)
+- **The finger is there waiting.** At a confidence of 3, a press of the guessed kind finds the finger at the switch and earns 10 points, unless it's over 100 ms sooner than expected. Working out when to expect it is only tested. (`rules/chase.stet`, `scene/pose.stet`)
 - **The finger doesn't give the guess away before it pounces.** Until 350 ms before the box expects your press, the finger, the lid and the lever show only the record that's already on the screen, such as "6 of 10 right. Came in with 38 of 40." If you're expected sooner than 350 ms, the pounce is under way as the wait begins, and this doesn't apply. (`scene/pose.stet`)
 
 **The report**

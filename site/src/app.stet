@@ -20,21 +20,20 @@ import ./toolbar { Toolbar }
 claim before remembered.add(_) { Session.press returned true }
 
 // Looking at a game saves nothing, since no press does anything then.
-claim before best.record(_) { Session.press returned true }
-claim never uses Storage.set except [remembered.add, remembered.forget, best.record, sound.toggle]
+claim before best.save_if_higher(_) { Session.press returned true }
+
+claim never uses Storage.set except [
+  remembered.add,
+  remembered.forget,
+  best.save_if_higher,
+  sound.toggle,
+]
 
 view Page() {
-  // An opened game keeps the start screen's layout, so that the box doesn't jump to another size.
-  live is_stranger = if play.phase == :asleep {
-    remembered.games.is_empty()
-  } else {
-    not play.is_looking_back and play.session.game.memory.is_empty()
-  }
-
   <main
     class="room dark"
     class.open={play.is_open}
-    class.remembers={not @is_stranger}
+    class.remembers={not play.is_stranger}
     on.mount={pointer.watch(element)}
     on.pointerdown={pointer.date(event)}
     on.keydown={if event.key == " " and event.target_is_self { stage.press_key(event) }}
@@ -58,11 +57,11 @@ view Page() {
       </div>
     </div>
     if play.transcript is some(transcript) {
-      <Notes game={transcript}>
+      <Notes transcript={transcript}>
         <button class="primary" on.click={close_report(event)}>
           if play.is_looking_back { "Back" } else { "Play again" }
         </button>
-        <CopyResult game={transcript}/>
+        <CopyResult transcript={transcript}/>
         <BestScore is_new={play.is_new_best}/>
       </Notes>
     }

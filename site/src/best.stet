@@ -13,7 +13,7 @@ var set_here: Int? = none
 // Another tab can change the best score at any time.
 pub live is_new = @set_here == @points
 
-pub fn record(finished: Game) {
+pub fn save_if_higher(finished: Game) {
   proved require finished.rounds.size == 40
 
   score = chase.total_points(finished.rounds)

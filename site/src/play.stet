@@ -22,6 +22,14 @@ pub live transcript = if @is_open { @session.transcript() } else { none }
 pub live is_looking_back = @session.reopened is not none
 pub live is_new_best = @is_open and best.is_new and not @is_looking_back
 
+// Whether the box has no earlier game to go on. Once it's woken, that's settled for the whole game.
+// Anyone who opens a remembered game is known to it, so the page keeps its start screen's layout.
+pub live is_stranger = if @phase == :asleep {
+  remembered.games.is_empty()
+} else {
+  not @is_looking_back and @session.game.memory.is_empty()
+}
+
 // A report that announces a new best is announcing its own score.
 tested claim if @is_new_best { best.points == @score }
 
@@ -54,7 +62,7 @@ pub fn press(time_stamp: F64) {
   @now = max(@now, pressed_at)
   game = @session.game
   if game.is_over() {
-    best.record(game)
+    best.save_if_higher(game)
     remembered.add(game)
   }
 

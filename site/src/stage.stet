@@ -19,9 +19,7 @@ pub view Stage() {
   <div class="stage" class.open={play.is_open}>
     if not play.is_open {
       <div class="speech" data-longest={temper.longest_remark}>
-        <p class="remark">
-          {temper.remark(play.phase, play.rounds, play.session.game.memory.is_empty())}
-        </p>
+        <p class="remark">{temper.remark(play.phase, play.rounds, play.is_stranger)}</p>
       </div>
     }
     <button

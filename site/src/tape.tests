@@ -60,9 +60,9 @@ test "the page shows each of forty rounds as the rules played it" {
 
     if number == 40 { break }
     leader = expected.sealed.predictor
-    record = leader.record(Memory(), presses_of(expected.rounds))
+    right = leader.total_right(Memory(), presses_of(expected.rounds))
     expect tab.texts(css(".following"))
-      == ["Following its best predictor, {leader.title}, which has {record} of {number} right."]
+      == ["Following its best predictor, {leader.title}, which has {right} of {number} right."]
   }
 
   expect marks(tab, 1)

@@ -7,29 +7,29 @@ import ./wording
 
 const tick_spacing = 10
 
-pub view Habits(game: Transcript) {
+pub view Habits(transcript: Transcript) {
   <ol>
-    for i, finding in report.findings(game.rounds) key i {
-      <Line finding={finding} game={game}/>
+    for i, finding in report.findings(transcript.rounds) key i {
+      <Line finding={finding} transcript={transcript}/>
     }
   </ol>
   <p class="total">
-    "In all" <Hits hits={report.total_hits(game.rounds)} bets={game.rounds.size}/>
+    "In all" <Hits hits={report.total_hits(transcript.rounds)} bets={transcript.rounds.size}/>
   </p>
 }
 
-view Line(finding: Finding, game: Transcript) {
+view Line(finding: Finding, transcript: Transcript) {
   <li class="finding">
     <div>
       if finding.habit is some(found) {
-        evidence = found.evidence(presses_of(game.rounds))
+        evidence = found.evidence(presses_of(transcript.rounds))
         <h4>{wording.sentence(found)}</h4>
-        <p class="evidence">{wording.how_often(evidence, game.precedent(found))}</p>
+        <p class="evidence">{wording.how_often(evidence, transcript.precedent(found))}</p>
       } else {
         <h4>"Blind guesses"</h4>
         <p class="evidence">"With no habit to go on, it guesses short."</p>
       }
-      <Strip habit={finding.habit} rounds={game.rounds}/>
+      <Strip habit={finding.habit} rounds={transcript.rounds}/>
     </div>
     <Hits hits={finding.tally.hits} bets={finding.tally.bets}/>
   </li>

@@ -11,8 +11,8 @@ const delay_ms = 500.0
 const fade_ms = 600.0
 
 // Its children are the buttons that go under the verdict.
-pub view Notes(game: Transcript, children: view()) {
-  live hits = report.total_hits(game.rounds)
+pub view Notes(transcript: Transcript, children: view()) {
+  live hits = report.total_hits(transcript.rounds)
 
   // A click or tap that begins before this is made without a good look at the buttons.
   var in_full_view_at = F64.infinity()
@@ -38,7 +38,7 @@ pub view Notes(game: Transcript, children: view()) {
       <h2>{wording.verdict(@hits)}</h2>
       <p class="summary">
         "The box caught you in "
-        <strong>"{@hits} of {game.rounds.size}"</strong>
+        <strong>"{@hits} of {transcript.rounds.size}"</strong>
         " rounds. {wording.comparison_with_a_coin(@hits)}"
       </p>
       <div class="row">children()</div>
@@ -48,12 +48,12 @@ pub view Notes(game: Transcript, children: view()) {
       <p class="explanation">
         "Each strip is your forty rounds. The tall marks are where the box bet on that habit, and the solid ones are where it betrayed you."
       </p>
-      <Habits game={game}/>
+      <Habits transcript={transcript}/>
     </section>
     <section>
       <h3>"How it guessed"</h3>
-      <p class="explanation">{wording.how_it_guessed(game.earlier_games)}</p>
-      <Standings game={game}/>
+      <p class="explanation">{wording.how_it_guessed(transcript.earlier_games)}</p>
+      <Standings transcript={transcript}/>
     </section>
   </article>
 }

@@ -5,12 +5,14 @@ import ../rules/chase
 import ../rules/report
 import ../rules/transcript { Transcript }
 
-fn result_text(game: Transcript) -> Text {
-  rounds = game.rounds
+fn result_text(transcript: Transcript) -> Text {
+  rounds = transcript.rounds
   var text =
     "The Box That Knows You caught me in {report.total_hits(rounds)} of {rounds.size} rounds."
   text.add(" I scored {chase.total_points(rounds).with_commas()}.")
-  if game.earlier_games > 0 { text.add(" It remembered {game.earlier_games} of my games.") }
+  if transcript.earlier_games > 0 {
+    text.add(" It remembered {transcript.earlier_games} of my games.")
+  }
 
   for i, round in rounds {
     if i % 10 == 0 { text.add("\n") }
@@ -20,11 +22,11 @@ fn result_text(game: Transcript) -> Text {
   text
 }
 
-pub view CopyResult(game: Transcript) {
+pub view CopyResult(transcript: Transcript) {
   action copy_result() {
     skip if running
 
-    if await Clipboard.write(result_text(game)) {
+    if await Clipboard.write(result_text(transcript)) {
       toasts.show("Copied. See if a friend can do better.", kind: :success)
     } else {
       toasts.show("This browser wouldn’t copy it.", kind: :error)

@@ -18,21 +18,21 @@ table method(predictor: Predictor) -> Str {
   :nerves     => "How you take winning and losing"
 }
 
-fn standing(predictor: Predictor, game: Transcript) -> Standing {
-  tally = report.tally_of(predictor, game.rounds)
-  record = game.record(predictor)
+fn standing(predictor: Predictor, transcript: Transcript) -> Standing {
+  tally = report.tally_of(predictor, transcript.rounds)
+  record = transcript.record(predictor)
   Standing {
     title: predictor.title,
     method: method(predictor),
-    came_in: wording.came_in(record.came_in, game.earlier_games),
+    came_in: wording.came_in(record.came_in, transcript.earlier_games),
     right: record.right,
     followed: tally.bets,
     hits: tally.hits,
   }
 }
 
-pub view Standings(game: Transcript) {
-  live rows = Predictor.all.map(one => standing(one, game))
+pub view Standings(transcript: Transcript) {
+  live rows = Predictor.all.map(one => standing(one, transcript))
   live columns = [
     data_table.column("title", "Predictor", sortable: false, cell_class: "wrap"),
     data_table.column("right", "Right"),

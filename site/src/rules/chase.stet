@@ -12,7 +12,7 @@ const pounce_ms = 250
 const arrives_early_ms = 100
 
 const caught_points = 10
-const head_start_points = 20
+const way_to_go_points = 20
 const escape_points = 100
 const streak_points = 25
 const longest_streak = 5
@@ -46,8 +46,8 @@ pub fn creep(guess: Guess, waited_ms: Int) -> F64 {
   pounces_at = guess.expected_ms - arrives_early_ms - pounce_ms
   pounce = progress(waited_ms, pounces_at, pounce_ms)
   doubt = if guess.wait == :short { progress(waited_ms, long_wait_ms, pounce_ms) } else { 0.0 }
-  boldness = F64(guess.confidence) / F64(full_confidence)
-  (lurk + (1.0 - lurk) * (pounce - doubt)) * boldness
+  furthest = F64(guess.confidence) / F64(full_confidence)
+  (lurk + (1.0 - lurk) * (pounce - doubt)) * furthest
 }
 
 // Before a pounce, all that the finger shows of a guess is its confidence.
@@ -93,7 +93,7 @@ pub fn last_points(rounds: [Round]) -> Int {
   }
 
   way_to_go = 1.0 - creep(last.guess, last.press.wait_ms)
-  caught_points + (way_to_go * F64(head_start_points)).round().to_int_clamped(0, head_start_points)
+  caught_points + (way_to_go * F64(way_to_go_points)).round().to_int_clamped(0, way_to_go_points)
 }
 
 pub fn total_points(rounds: [Round]) -> Int {

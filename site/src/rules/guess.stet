@@ -29,12 +29,12 @@ pub fn Guess.after(memory: Memory, earlier: [Press]) -> Guess {
   claim never panics
   claim result.wait == result.predictor.predict(memory, earlier)
   claim every other: Predictor {
-    other.record(memory, earlier) <= result.predictor.record(memory, earlier)
+    other.total_right(memory, earlier) <= result.predictor.total_right(memory, earlier)
   }
 
   claim every simpler: Predictor {
     if Int(simpler) < Int(result.predictor) {
-      simpler.record(memory, earlier) < result.predictor.record(memory, earlier)
+      simpler.total_right(memory, earlier) < result.predictor.total_right(memory, earlier)
     }
   }
 
@@ -77,7 +77,7 @@ pub fn Guess.after(memory: Memory, earlier: [Press]) -> Guess {
 }
 
 fn head_start(predictor: Predictor, memory: Memory) -> Int {
-  (2 * memory.right(predictor) - memory.round_count()).clamp(0, longest_head_start)
+  (2 * memory.right(predictor) - memory.total_rounds()).clamp(0, longest_head_start)
 }
 
 // The middle one of the player's last three waits of this kind, so that one odd wait is ignored.

@@ -44,7 +44,7 @@ pub fn Memory.add(edit self, finished: PastGame) {
 // All the remembered presses, oldest first.
 pub fn Memory.presses(self) -> List<Press> { @games.flat_map(past => past.presses) }
 
-pub fn Memory.round_count(self) -> Int {
+pub fn Memory.total_rounds(self) -> Int {
   claim result == 40 * @games.size
 
   @games.sum(past => past.presses.size)

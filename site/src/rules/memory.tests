@@ -11,7 +11,7 @@ test "a fourth game pushes out the first, and the rest keep the scores that they
   kept = memory_of([all_long, zigzag, zigzag, zigzag])
   expect scores(kept) == [(781, 36), (497, 39), (497, 39)]
   expect kept.right(:two_back) == 115 and kept.right(:favorite) == 60
-  expect kept.round_count() == 120
+  expect kept.total_rounds() == 120
 }
 
 test "a stranger's game is remembered with the score that it has always had" {

@@ -105,8 +105,8 @@ pub fn Predictor.right(self, memory: Memory, presses: [Press]) -> Int {
   right
 }
 
-// The right answers that it came in with, and those in this game.
-pub fn Predictor.record(self, memory: Memory, presses: [Press]) -> Int {
+// Its record as one figure: the right answers that it came in with, plus those in this game.
+pub fn Predictor.total_right(self, memory: Memory, presses: [Press]) -> Int {
   claim result == memory.right(self) + @right(memory, presses)
 
   memory.right(self) + @right(memory, presses)
@@ -115,9 +115,9 @@ pub fn Predictor.record(self, memory: Memory, presses: [Press]) -> Int {
 // The predictor with the best record. A tie goes to the one that's listed first.
 pub fn leader(memory: Memory, presses: [Press]) -> Predictor {
   claim every other: Predictor {
-    other.record(memory, presses) <= result.record(memory, presses)
+    other.total_right(memory, presses) <= result.total_right(memory, presses)
   }
 
-  Predictor.all.max_by(candidate => candidate.record(memory, presses))
+  Predictor.all.max_by(candidate => candidate.total_right(memory, presses))
     else panic("there are predictors")
 }

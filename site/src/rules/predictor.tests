@@ -30,9 +30,9 @@ test "nerves notices a player who changes whenever they're caught" {
 }
 
 test "a record counts what was right at the time, and not in hindsight" {
-  expect Predictor.favorite.record(stranger, presses("-----")) == 3
-  expect Predictor.favorite.record(stranger, presses(".-.-.-.-")) == 4
-  expect Predictor.one_back.record(stranger, presses(".-.-.-.-")) == 6
+  expect Predictor.favorite.total_right(stranger, presses("-----")) == 3
+  expect Predictor.favorite.total_right(stranger, presses(".-.-.-.-")) == 4
+  expect Predictor.one_back.total_right(stranger, presses(".-.-.-.-")) == 6
 }
 
 test "the simplest of the best predictors leads" {

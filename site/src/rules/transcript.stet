@@ -7,7 +7,7 @@ import ./predictor { Predictor }
 
 type GameCount = Int where 0 <= it <= 3
 
-// A predictor's right answers in the earlier games, and in this one.
+// A predictor's record is its right answers in the earlier games, and in this one.
 pub data Record { came_in: Int, right: RightAnswers }
 Record is Json
 

@@ -51,7 +51,7 @@ pub fn Pose.new(session: Session, phase: Phase) -> Pose {
 spec fn shown_record(game: Game) -> (Int, Int, Int, Int) {
   (followed, memory) = (game.sealed.predictor, game.memory)
   right = followed.right(memory, presses_of(game.rounds))
-  (right, game.rounds.size, memory.right(followed), memory.round_count())
+  (right, game.rounds.size, memory.right(followed), memory.total_rounds())
 }
 
 // The moving parts don't give the sealed guess away. Two boxes that show the same record move
