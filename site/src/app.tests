@@ -1,7 +1,9 @@
 import test_tabs { css, open_tab, role, wait }
 import ./player {
-  is_lit, open_awake, open_finished_exactly, open_muted, play, sample_game, scoreboard, switch,
+  hold, is_in_view, is_lit, open_awake, open_finished_exactly, open_muted, play, press, sample_game,
+  scoreboard, switch, waking,
 }
+import ./rules/samples { all_long }
 
 with test_tabs
 
@@ -62,19 +64,14 @@ test "Space flips the switch while Shift is down" {
 
 test "holding the mouse's button is one press, and the other button is none" {
   tab = open_awake()
-  tab.hover(switch)
-  tab.pointer_down()
-  wait(2s)
-  tab.pointer_up()
+  hold(tab, switch, :mouse, 2s)
   tab.right_click(switch)
   expect scoreboard(tab) == ["1 / 40", "30", "1"]
 }
 
 test "a slow tap is one press" {
   tab = open_awake()
-  tab.finger_down(switch, 200, 200)
-  wait(400ms)
-  tab.finger_up()
+  hold(tab, switch, :finger, 400ms)
   expect scoreboard(tab) == ["1 / 40", "30", "1"]
 }
 
@@ -135,7 +132,7 @@ test "a player who wanders off can carry on, with a long wait" {
 test "a screen reader can press the switch, and is told how the round went" {
   tab = open_awake()
   wait(1500ms)
-  tab.fire_event(switch, "click")
+  press(tab, switch, :screen_reader)
   expect tab.has_text(role(:status), "Round 1: fooled it.")
 }
 
@@ -143,7 +140,7 @@ test "a screen reader's press counts after the mouse has slid off the switch" {
   tab = open_awake()
   tab.drag(switch, css("h1"))
   wait(1500ms)
-  tab.fire_event(switch, "click")
+  press(tab, switch, :screen_reader)
   expect scoreboard(tab)[0] == "2 / 40"
 }
 
@@ -154,7 +151,7 @@ test "the page fits a small phone from start to finish" {
   expect not tab.overflows_horizontally(css("html, .desk"))
   before = tab.bounding_box(switch)
   tab.tap(switch)
-  wait(1200ms)
+  wait(waking)
   expect tab.bounding_box(switch) == before
   play(tab, sample_game)
   wait(1s)
@@ -165,7 +162,7 @@ test "the page fits a small phone from start to finish" {
 // The room hides whatever spills out of it, so the page itself would never seem too wide.
 test "nothing is cut off at any width, even when every round has the widest mark" {
   set_time_limit(120s)
-  tab = open_finished_exactly("-".repeat(40))
+  tab = open_finished_exactly(all_long)
   tab.set_reduced_motion(true)
   for width in 340..1300 by 20 {
     tab.resize(width, 640)
@@ -182,6 +179,5 @@ test "nothing that a person does at random breaks the page" {
 test "the whole box is in view on a phone that's on its side" {
   tab = open_muted()
   tab.resize(800, 360)
-  box = tab.bounding_box(switch)
-  expect box.y + box.height <= 360.0
+  expect is_in_view(tab, switch, 360)
 }

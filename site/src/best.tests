@@ -1,11 +1,9 @@
 import random
 import test_tabs { css, open_tab, wait }
-import ./player { open_awake, open_finished, play_exactly, scoreboard }
+import ./player { copied_result, lid_opening, open_awake, open_finished, play_exactly, scoreboard }
+import ./rules/samples { all_long, all_short }
 
 with test_tabs
-
-// Two escapes earn 225. Then come three catches at 30, one each at 23 and 17, and 33 at 10.
-const all_long = "-".repeat(40)
 
 test "the best score outlasts a reload, and a worse game in another tab" {
   set_time_limit(120s)
@@ -13,7 +11,7 @@ test "the best score outlasts a reload, and a worse game in another tab" {
   first = open_finished(all_long)
   expect first.texts(css(".best")) == ["A new best: 685 points!"]
   first.store(:local, "games", none)  // So the next game is a stranger's too.
-  second = open_finished(".".repeat(40))
+  second = open_finished(all_short)
   expect second.texts(css(".best")) == ["Your best is 685 points."]
   first.reload()
   expect first.texts(css(".best")) == ["Your best is 685 points."]
@@ -21,7 +19,7 @@ test "the best score outlasts a reload, and a worse game in another tab" {
 
 test "a report doesn't take the credit for a better game in another tab" {
   set_time_limit(120s)
-  first = open_finished(".".repeat(40))
+  first = open_finished(all_short)
   expect first.texts(css(".best")) == ["A new best: 447 points!"]
   first.store(:local, "games", none)  // So the next game is a stranger's too.
   second = open_finished(all_long)
@@ -65,7 +63,7 @@ test "a new best has to beat the old one, unless that can't be read" {
   tab = open_awake()
   tab.store(:local, "best-points", saved_text)
   play_exactly(tab, [1000; 40])
-  wait(2s)
+  wait(lid_opening)
   expect tab.texts(css(".best")) == [shown]
   expect tab.stored(:local, "best-points") == "685"
 }
@@ -75,7 +73,7 @@ test "the last round and the report aren't lost when the score can't be saved" {
   tab = open_awake()
   tab.set_storage_full(true)
   play_exactly(tab, [1000; 40])
-  wait(2s)
+  wait(lid_opening)
   expect scoreboard(tab) == ["40 / 40", "685", "38"]
   expect tab.texts(css(".total .hits")) == ["38 hits in 40 bets"]
 }
@@ -83,9 +81,8 @@ test "the last round and the report aren't lost when the score can't be saved" {
 test "a result can be copied" {
   set_time_limit(120s)
   tab = open_finished(all_long)
-  tab.click("Copy result")
   row = "👈".repeat(10)
-  expect tab.copied()
+  expect copied_result(tab)
     == "The Box That Knows You caught me in 38 of 40 rounds. I scored 685.\n💡💡{"👈".repeat(8)}\n{row}\n{row}\n{row}"
   expect tab.is_visible("Copied. See if a friend can do better.")
 }

@@ -4,6 +4,7 @@ import test_tabs { BrowserTab, css, open_blank_tab, wait }
 import ./rules/samples
 
 pub const switch = "Flip the switch on"
+pub const sleeping_remark = "Please don’t touch the switch."
 
 // The button of a game in the list, counting from 1.
 pub fn listed(place: Int) -> Text { css(".recollection li:nth-child({place}) button") }
@@ -13,21 +14,60 @@ pub fn is_lit(tab: BrowserTab) -> Bool { tab.count(css(".bulb.lit")) == 1 }
 // The rounds played, the points and the times caught.
 pub fn scoreboard(tab: BrowserTab) -> List<Text> { tab.texts(css(".scoreboard dd")) }
 
+// Each line of the report, as its heading and its hits.
+pub fn habit_lines(tab: BrowserTab) -> List<Text> {
+  tab.texts(css(".finding h4, .finding .hits")).chunks(2).map(line => line.join(" "))
+}
+
+pub fn is_in_view(tab: BrowserTab, target: Str, screen_height: Int) -> Bool {
+  box = tab.bounding_box(target)
+  box.y >= 0.0 and box.y + box.height <= F64(screen_height)
+}
+
+pub type Way = mouse | finger | space | enter | screen_reader
+
+pub fn press(tab: BrowserTab, target: Str, way: Way) {
+  match way {
+    :mouse => tab.click(target)
+    :finger => tab.tap(target)
+    :space | :enter => tab.press_in(target, way.name)
+    :screen_reader => tab.fire_event(target, "click")
+  }
+}
+
+// Puts the mouse's button or a finger down on the target, and leaves it there.
+pub fn put_down(tab: BrowserTab, target: Str, way: Way) {
+  match way {
+    :mouse => {
+      tab.hover(target)
+      tab.pointer_down()
+    }
+    :finger => tab.finger_down(target, 20, 10)
+    else => panic("only the mouse and a finger are put down")
+  }
+}
+
+// Puts it down, and lets go after a while.
+pub fn hold(tab: BrowserTab, target: Str, way: Way, time: Duration) {
+  put_down(tab, target, way)
+  wait(time)
+  if way == :finger { tab.finger_up() } else { tab.pointer_up() }
+}
+
 // Sound needs a real browser, where a whole game is many times slower.
-pub fn open_muted() -> BrowserTab {
-  tab = open_blank_tab()
+fn visit_muted(tab: BrowserTab) -> BrowserTab {
   tab.store(:local, "muted", "true")
   tab.visit("/")
   tab
 }
 
+pub fn open_muted() -> BrowserTab { visit_muted(open_blank_tab()) }
+
 pub fn open_phone(width: Int, height: Int) -> BrowserTab {
   tab = open_blank_tab()
   tab.add_touch_screen()
   tab.resize(width, height)
-  tab.store(:local, "muted", "true")
-  tab.visit("/")
-  tab
+  visit_muted(tab)
 }
 
 // The box remembers these games, as if they had been played in turn.
@@ -41,10 +81,13 @@ pub fn open_remembering(games: [Str]) -> BrowserTab {
   tab
 }
 
+// The press that wakes the box keeps the switch on for this long.
+pub const waking = 1200ms
+
 // Returns just as the first wait begins.
 pub fn wake(tab: BrowserTab) {
   tab.press("space")
-  wait(1200ms)
+  wait(waking)
 }
 
 pub fn open_awake() -> BrowserTab {
@@ -79,7 +122,9 @@ pub fn play_exactly(tab: BrowserTab, waits_ms: [Size]) {
 // Mostly short-short-long, with a few slips.
 pub const sample_game = "..-..-.--..-..-.-..-..--..-..-.-..-..-.."
 
-// Once the lid is open, the report's buttons work after this, even at two frames a second.
+// Even at two frames a second, the lid is open this long after the last switch-off, and the
+// report's buttons work this long after that.
+pub const lid_opening = 2s
 pub const report_arrival = 2200ms
 
 pub fn open_finished(morse: Str) -> BrowserTab {
@@ -92,7 +137,7 @@ pub fn open_finished(morse: Str) -> BrowserTab {
 // Here "." is just 500 ms and "-" is 1,500 ms, so the score is exact too.
 pub fn finish_exactly(tab: BrowserTab, morse: Str) {
   play_exactly(tab, samples.waits_ms(morse))
-  wait(2s + report_arrival)
+  wait(lid_opening + report_arrival)
 }
 
 pub fn open_finished_exactly(morse: Str) -> BrowserTab {
@@ -108,9 +153,9 @@ pub fn open_finished_after(games: [Str], morse: Str) -> BrowserTab {
   tab
 }
 
-// Clicks a game in the list, and waits until its report takes clicks.
-pub fn open_listed(tab: BrowserTab, place: Int) {
-  tab.click(listed(place))
+// Presses a game in the list, and waits until its report takes clicks.
+pub fn open_listed(tab: BrowserTab, place: Int, way: Way = :mouse) {
+  press(tab, listed(place), way)
   wait(report_arrival)
 }
 
@@ -118,4 +163,9 @@ pub fn open_listed(tab: BrowserTab, place: Int) {
 pub fn close_report(tab: BrowserTab, button: Str) {
   tab.click(button)
   wait(601ms)
+}
+
+pub fn copied_result(tab: BrowserTab) -> Text {
+  tab.click("Copy result")
+  tab.copied() else panic("nothing was copied")
 }

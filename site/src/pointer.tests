@@ -1,12 +1,11 @@
 import test_tabs { BrowserTab, css, wait }
 import ./player {
-  finish_exactly, is_lit, listed, open_phone, open_remembering, remember, scoreboard, switch, wake,
+  Way, finish_exactly, hold, is_lit, listed, open_listed, open_phone, open_remembering, press,
+  remember, scoreboard, sleeping_remark, switch, wake,
 }
 import ./rules/samples { all_long, all_short, zigzag }
 
 with test_tabs
-
-const asleep = "Please don’t touch the switch."
 
 fn listed_points(tab: BrowserTab) -> List<Text> { tab.texts(css(".recollection li b")) }
 
@@ -25,9 +24,7 @@ test "a tap on Forget me just after Play again forgets nothing, even if it's let
   finish_exactly(tab, zigzag)
   tab.tap("Play again")
   wait(begins)
-  tab.finger_down("Forget me", 20, 10)
-  wait(lasts)
-  tab.finger_up()
+  hold(tab, "Forget me", :finger, lasts)
   left: List<Text> = if is_forgotten { [] } else { ["447 points", "930 points", "1,330 points"] }
   expect listed_points(tab) == left
   tab.reload()
@@ -38,14 +35,13 @@ test "a double click on Back leaves the box asleep, until a later click or a key
   set_time_limit(120s)
   tab = open_remembering([all_long])
   tab.resize(1280, 720)
-  tab.click(listed(1))
-  wait(2s)
+  open_listed(tab, 1)
   tab.hover("Back")
   click_here(tab)
   if each(true, false) {
     wait(150ms)
     click_here(tab)
-    expect tab.is_visible(asleep) and listed_points(tab) == ["685 points"]
+    expect tab.is_visible(sleeping_remark) and listed_points(tab) == ["685 points"]
     wait(1s)
     click_here(tab)
   } else {
@@ -56,53 +52,33 @@ test "a double click on Back leaves the box asleep, until a later click or a key
   expect is_lit(tab)
 }
 
-// Presses the target with a finger or the mouse, and lets go after a while.
-fn hold(tab: BrowserTab, target: Str, is_finger: Bool, time: Duration) {
-  if is_finger {
-    tab.finger_down(target, 20, 10)
-    wait(time)
-    tab.finger_up()
-  } else {
-    tab.hover(target)
-    tab.pointer_down()
-    wait(time)
-    tab.pointer_up()
-  }
-}
-
-// Opens a game, and waits until its report is there.
-fn open_notes(tab: BrowserTab) {
-  tab.press_in(listed(1), "enter")
-  wait(2s)
-}
-
 const start_screen_buttons = [Text(switch), listed(1), Text("Forget me")]
 
 test "the start screen ignores a click or tap that begins within 0.6 seconds of Back, and no other" {
   set_time_limit(120s)
-  (target, is_finger) = (each(start_screen_buttons), each(false, true))
+  (target, way) = (each(start_screen_buttons), each(Way.mouse, Way.finger))
   tab = open_remembering([all_long])
   tab.set_frame_rate(10)
   expect tab.count(css(".game button")) == start_screen_buttons.size
   untouched = tab.screen()
   for (begins, lasts) in [(0ms, 0ms), (300ms, 2s), (599ms, 0ms), (599ms, 100ms), (601ms, 0ms)] {
-    open_notes(tab)
-    hold(tab, "Back", is_finger, 200ms)
+    open_listed(tab, 1, way: :enter)
+    hold(tab, "Back", way, 200ms)
     wait(begins)
-    hold(tab, target, is_finger, lasts)
+    hold(tab, target, way, lasts)
     expect (begins, lasts, tab.screen() == untouched) == (begins, lasts, begins < 600ms)
   }
 }
 
 test "a key or a screen reader works at once after a click on Back" {
   set_time_limit(120s)
-  (target, way) = (each(start_screen_buttons), each("space", "enter", "screen reader"))
+  (target, way) = (each(start_screen_buttons), each(Way.space, Way.enter, Way.screen_reader))
   tab = open_remembering([all_long])
   untouched = tab.screen()
-  open_notes(tab)
+  open_listed(tab, 1, way: :enter)
   tab.click("Back")
   expect tab.screen() == untouched
-  if way == "screen reader" { tab.fire_event(target, "click") } else { tab.press_in(target, way) }
+  press(tab, target, way)
   expect tab.screen() != untouched
 }
 
@@ -111,7 +87,7 @@ test "a click works at once after a key on Back, or a click on Start over" {
   target = each(start_screen_buttons)
   tab = open_remembering([all_long])
   untouched = tab.screen()
-  open_notes(tab)
+  open_listed(tab, 1, way: :enter)
   if each(true, false) { tab.press_in("Back", "enter") } else { tab.click("Start over") }
   expect tab.screen() == untouched
   tab.click(target)
@@ -121,13 +97,13 @@ test "a click works at once after a key on Back, or a click on Start over" {
 test "Mute works at once after a click on Back, and so does the first press of a game" {
   set_time_limit(120s)
   tab = open_remembering([all_long])
-  open_notes(tab)
+  open_listed(tab, 1, way: :enter)
   tab.click("Back")
   wake(tab)
   tab.click(switch)
   expect scoreboard(tab)[0] == "1 / 40"
   tab.click("Start over")
-  open_notes(tab)
+  open_listed(tab, 1, way: :enter)
   tab.click("Back")
   tab.click("Mute")
   expect tab.stored(:local, "muted") == "false"

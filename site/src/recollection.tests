@@ -1,13 +1,12 @@
 import test_tabs { BrowserTab, css, role, wait }
 import ./player {
-  close_report, finish_exactly, is_lit, listed, open_finished_exactly, open_listed, open_muted,
-  open_remembering, scoreboard, switch, wake,
+  Way, close_report, copied_result, finish_exactly, habit_lines, hold, is_in_view, is_lit, listed,
+  open_finished_exactly, open_listed, open_muted, open_remembering, press, scoreboard,
+  sleeping_remark, switch, wake, waking,
 }
 import ./rules/samples { all_long, all_short, drawn_morse, memorized, zigzag }
 
 with test_tabs
-
-const asleep = "Please don’t touch the switch."
 
 fn lines(tab: BrowserTab) -> List<Text> { tab.texts(css(".recollection p, .recollection li")) }
 
@@ -30,13 +29,9 @@ test "the start screen lists the remembered games, oldest first" {
 
 test "Forget me erases the games in every tab, doesn't wake the box, and leaves Space to do that" {
   (tab, other) = (open_remembering([all_long]), open_muted())
-  match each("mouse", "space", "enter") {
-    "mouse" => tab.click("Forget me")
-    key => tab.press_in("Forget me", key)
-  }
-
+  press(tab, "Forget me", each(Way.mouse, Way.space, Way.enter))
   expect lines(tab).is_empty() and lines(other).is_empty()
-  expect tab.is_visible(asleep) and tab.is_focused(switch)
+  expect tab.is_visible(sleeping_remark) and tab.is_focused(switch)
   tab.press("space")
   expect tab.is_visible("Oh. It’s you.")
 }
@@ -63,7 +58,7 @@ test "the games fit any screen, and the box is in view and doesn't move when it'
     expect (width, tab.overflows_horizontally(css("html, .room, .desk, .recollection, li")))
       == (width, false)
     before = tab.bounding_box(switch)
-    expect (width, before.y + before.height <= F64(height)) == (width, true)
+    expect (width, is_in_view(tab, switch, height)) == (width, true)
     wake(tab)
     expect (width, tab.bounding_box(switch)) == (width, before)
   }
@@ -75,18 +70,9 @@ test "the box doesn't slide under a double click on Forget me" {
     tab = open_remembering([all_long])
     tab.resize(width, height)
     tab.double_click("Forget me")
-    expect (width, lines(tab).size, tab.is_visible(asleep)) == (width, 0, true)
+    expect (width, lines(tab).size, tab.is_visible(sleeping_remark)) == (width, 0, true)
     tab.close()
   }
-}
-
-fn habit_lines(tab: BrowserTab) -> List<Text> {
-  tab.texts(css(".finding h4, .finding .hits")).chunks(2).map(line => line.join(" "))
-}
-
-fn copied_result(tab: BrowserTab) -> Text {
-  tab.click("Copy result")
-  tab.copied() else panic("nothing was copied")
 }
 
 test "a game's notes open after a reload, the switch does nothing, and Back leaves all as it was" {
@@ -108,8 +94,7 @@ test "a game's notes open after a reload, the switch does nothing, and Back leav
   for _ in 0..5 {
     tab.press("space")
     expect tab.screen() == opened and not is_lit(tab)
-    tab.finger_down(switch, 200, 200)
-    tab.finger_up()
+    hold(tab, switch, :finger, 0ms)
     expect tab.screen() == opened and not is_lit(tab)
     wait(500ms)
   }
@@ -120,7 +105,7 @@ test "a game's notes open after a reload, the switch does nothing, and Back leav
   expect tab.stored(:local, "games") == saved and tab.stored(:local, "best-points") == "685"
   tab.press("space")
   expect tab.is_visible("Oh. You again.")
-  wait(1200ms)
+  wait(waking)
   finish_exactly(tab, all_long)
   expect scoreboard(tab) == ["40 / 40", "400", "40"] and tab.is_visible("Play again")
 }
@@ -174,7 +159,7 @@ test "the keyboard alone opens a game and comes back, and a screen reader is tol
   tab.press("tab")
   expect tab.is_focused("Back")
   tab.press("enter")
-  expect tab.is_visible(asleep)
+  expect tab.is_visible(sleeping_remark)
   tab.press("space")
   expect tab.is_visible("Oh. You again.")
 }
@@ -207,7 +192,7 @@ test "a game from before notes were kept is listed, but only the one after it is
   expect lines(tab)[1..] == ["685 points caught 38 times", "400 points caught 40 times"]
   expect tab.count(listed(1)) == 0
   tab.click(css(".recollection li:first-child"))
-  expect tab.is_visible(asleep)
+  expect tab.is_visible(sleeping_remark)
   tab.click(listed(2))
   expect tab.texts(css("tbody i")) == List.filled(6, "Came in with 38 of 40.")
 }
@@ -288,7 +273,7 @@ test "looking at a game that beats the saved best doesn't set one, and the next 
 
 test "holding Enter opens a game once, and holding it on Back doesn't wake the box" {
   tab = open_remembering([all_long])
-  for (target, shown) in [(listed(1), "Back"), (role(:button, "Back"), Text(asleep))] {
+  for (target, shown) in [(listed(1), "Back"), (role(:button, "Back"), Text(sleeping_remark))] {
     tab.focus(target)
     tab.key_down("enter")
     tab.key_repeat("enter")
@@ -312,9 +297,7 @@ test "on any screen, a double click opens a game with the box in view, and nothi
     tab.resize(width, height)
     for place in 1..=3 {
       tab.double_click(listed(place))
-      box = tab.bounding_box(switch)
-      is_in_view = box.y >= 0.0 and box.y + box.height <= F64(height)
-      expect (width, tab.is_visible("Back"), is_in_view) == (width, true, true)
+      expect (width, tab.is_visible("Back"), is_in_view(tab, switch, height)) == (width, true, true)
       expect (width, tab.overflows_horizontally(css("html, .room, .notes"))) == (width, false)
       wait(100ms)  // With reduced motion, the report only has to be drawn.
       close_report(tab, "Back")

@@ -1,8 +1,8 @@
 import json
 import test_tabs { BrowserTab, css, wait }
 import ./player {
-  close_report, finish_exactly, open_awake, open_finished_exactly, open_muted, open_remembering,
-  play_exactly, scoreboard, wake,
+  close_report, copied_result, finish_exactly, open_awake, open_finished_exactly, open_muted,
+  open_remembering, play_exactly, scoreboard, wake, waking,
 }
 import ./rules/samples { all_long, all_short, memorized, memory_of, zigzag }
 
@@ -22,7 +22,7 @@ fn mentions_the_past(tab: BrowserTab) -> Bool {
 fn greeting(tab: BrowserTab) -> Text {
   tab.press("space")
   said = tab.texts(css(".remark"))[0]
-  wait(1200ms)
+  wait(waking)
   said
 }
 
@@ -191,8 +191,7 @@ test "games that another tab forgets are used to the end of this one, and don't 
   expect scoreboard(first)[2] == "40" and saved_scores(first) == [(400, 40)]
   expect mentions_the_past(first)
   expect first.texts(css("tbody i")) == List.filled(6, "Came in with 76 of 80.")
-  first.click("Copy result")
-  expect first.copied()?.contains("I scored 400. It remembered 2 of my games.\n") == true
+  expect copied_result(first).contains("I scored 400. It remembered 2 of my games.\n")
 }
 
 test "Forget me works on a full device" {

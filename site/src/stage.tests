@@ -1,5 +1,7 @@
 import test_tabs { BrowserTab, css, role, wait }
-import ./player { is_lit, open_awake, open_phone, play_exactly, scoreboard, switch }
+import ./player {
+  hold, is_lit, open_awake, open_phone, play_exactly, press, put_down, scoreboard, switch, waking,
+}
 
 with test_tabs
 
@@ -102,19 +104,20 @@ type Gesture = key | screen_reader | slow_click | slide_off | slide_back | slow_
 fn perform(tab: BrowserTab, gesture: Gesture) {
   match gesture {
     :key => tab.press("space")
-    :screen_reader => tab.fire_event(switch, "click")
-    :slow_click | :slide_off | :slide_back => {
-      tab.hover(switch)
-      tab.pointer_down()
-      if gesture != :slow_click { tab.hover(css("h1")) }
+    :screen_reader => press(tab, switch, :screen_reader)
+    :slow_click => hold(tab, switch, :mouse, 2s)
+    :slow_tap => hold(tab, switch, :finger, 2s)
+    :slide_off | :slide_back => {
+      put_down(tab, switch, :mouse)
+      tab.hover(css("h1"))
       wait(2s)
       if gesture == :slide_back { tab.hover(switch) }
       tab.pointer_up()
     }
-    :slow_tap | :broken_touch => {
-      tab.finger_down(switch, 200, 200)
+    :broken_touch => {
+      put_down(tab, switch, :finger)
       wait(2s)
-      if gesture == :slow_tap { tab.finger_up() } else { tab.cancel_touch() }
+      tab.cancel_touch()
     }
   }
 }
@@ -135,7 +138,7 @@ test "a second thumb on the box is a second press, and lifting them is none" {
   (lifted_first, lifted_last) = each((1, 2), (2, 1))
   tab = open_phone(390, 844)
   tab.tap(switch)
-  wait(1200ms + 500ms)
+  wait(waking + 500ms)
   tab.finger_down(switch, 100, 150, finger: 1)
   wait(800ms)
   tab.finger_down(switch, 250, 150, finger: 2)

@@ -73,7 +73,7 @@ test "the page shows each of forty rounds as the rules played it" {
 
 test "a small phone shows the end of a tape that's full of long waits" {
   set_time_limit(120s)
-  tab = open_finished_exactly("--..-.--...--.--...-.---.--..-....----.-")
+  tab = open_finished_exactly(memorized)
   tab.resize(340, 640)
   last = tab.bounding_box(role(:img, "Round 40: guessed short, was long"))
   expect last.x + last.width <= 340.0

@@ -1,5 +1,5 @@
 import test_tabs { css, open_tab, wait }
-import ./player { is_lit, open_awake, play, scoreboard }
+import ./player { is_lit, open_awake, play, scoreboard, sleeping_remark, wake }
 
 with test_tabs
 
@@ -52,7 +52,7 @@ test "starting over while the switch is on leaves nothing of the game" {
   tab.click("Start over")
   wait(5s)
   expect scoreboard(tab) == ["0 / 40", "0", "0"] and not is_lit(tab)
-  expect tab.is_visible("Please don’t touch the switch.")
+  expect tab.is_visible(sleeping_remark)
   expect tab.count(css(".best")) == 0
 }
 
@@ -60,8 +60,7 @@ test "sound starts out on, and a catch and an escape both play with it" {
   set_time_limit(120s)
   tab = open_tab("/")
   expect tab.attribute("Mute", "aria-pressed") == "false"
-  tab.press("space")
-  wait(1200ms)
+  wake(tab)
   play(tab, ".-")
   expect scoreboard(tab) == ["2 / 40", "130", "1"]
 }

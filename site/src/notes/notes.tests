@@ -1,7 +1,7 @@
 import test_tabs { BrowserTab, css, in_row, role, wait }
 import ../player {
-  open_awake, open_finished, open_finished_after, open_finished_exactly, play, sample_game,
-  scoreboard, switch,
+  copied_result, habit_lines, lid_opening, open_awake, open_finished, open_finished_after,
+  open_finished_exactly, play, sample_game, scoreboard, switch, wake,
 }
 import ../rules/samples { all_long, all_short, zigzag }
 
@@ -58,7 +58,7 @@ test "the rounds that Four back guessed are listed under its habits, and not as 
   set_time_limit(120s)
   tab = open_finished("----.".repeat(8))
   expect tab.texts(css("tbody tr"))[0] == "Four back What follows your last four 36 25 25"
-  expect tab.texts(css(".finding h4, .finding .hits")).chunks(2).map(line => line.join(" ")) == [
+  expect habit_lines(tab) == [
     "Given the choice, you go long. 10 hits in 13 bets",
     "After long-long-long-short, you go long. 5 hits in 5 bets",
     "After long-long-short-long, you go long. 5 hits in 5 bets",
@@ -77,7 +77,7 @@ test "the report waits for round forty, and a player who presses on doesn't lose
   set_time_limit(120s)
   tab = open_awake()
   play(tab, ".".repeat(39))
-  wait(2s)
+  wait(lid_opening)
   expect not tab.is_visible("Play again")
   for _ in 0..8 {
     tab.press("space")
@@ -91,11 +91,10 @@ test "the report waits for round forty, and a player who presses on doesn't lose
 
 test "playing again starts a new game, with a box that remembers the last" {
   set_time_limit(120s)
-  tab = open_finished("-".repeat(40))
+  tab = open_finished(all_long)
   tab.click("Play again")
   expect scoreboard(tab) == ["0 / 40", "0", "0"] and tab.is_focused(switch)
-  tab.press("space")
-  wait(1200ms)
+  wake(tab)
   play(tab, "-")
   expect tab.count(role(:img, "Round 1: guessed long, was long")) == 1
 }
@@ -160,8 +159,7 @@ test "the report counts this game alone, and says what came from the earlier one
   expect tab.texts(css("tbody tr > :nth-child(2)")) == List.filled(6, "40")
   expect tab.texts(css("tbody i")) == List.filled(6, "Came in with 38 of 40.")
   expect tab.has_text(css(".explanation"), "counting what it came in with from earlier games")
-  tab.click("Copy result")
-  expect tab.copied()?.lines().first()
+  expect copied_result(tab).lines().first()
     == "The Box That Knows You caught me in 40 of 40 rounds. I scored 400. It remembered 1 of my games."
 }
 

@@ -1,9 +1,9 @@
-import ./samples { game_of, run }
+import ./samples { all_long, game_of, run }
 
 expect findings([]).is_empty()
 
 test "a player who always waits is missed twice, and then betrayed by that every time" {
-  expect findings(game_of("-".repeat(40)).rounds) == [
+  expect findings(game_of(all_long).rounds) == [
     Finding { habit: run("", :long), tally: Tally { bets: 38, hits: 38 } },
     Finding { habit: none, tally: Tally { bets: 2, hits: 0 } },
   ]

@@ -24,7 +24,10 @@ pub fn played(waits: [Size], memory: Memory = Memory()) -> Game {
 
 pub fn game_of(morse: Str, memory: Memory = Memory()) -> Game { played(waits_ms(morse), memory) }
 
+// A stranger earns 685 in this: 225 for two escapes, then three catches at 30, one each at 23 and
+// 17, and 33 at 10.
 pub const all_long = "-".repeat(40)
+
 pub const all_short = ".".repeat(40)
 pub const zigzag = ".-".repeat(20)
 

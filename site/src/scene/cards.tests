@@ -1,11 +1,10 @@
 import test_tabs { BrowserTab, css, in_row }
 import ../player { open_finished_exactly, sample_game, scoreboard }
-import ../rules/samples { drawn_morse }
+import ../rules/samples { drawn_morse, memorized, zigzag }
 
 with test_tabs
 
 const nothing_on_you = "I’ve got nothing on you."
-const never_caught = "--..-.--...--.--...-.---.--..-....----.-"
 
 // A selector for the card of this rank, counting from 0.
 fn card_at(rank: Int) -> Text { ":not(.popping){" + .popping".repeat(rank + 1)} .habit-card" }
@@ -30,7 +29,7 @@ fn read_cards(tab: BrowserTab) -> List<Text> {
 
 test "a habit that never betrayed the player is in the report, but gets no card" {
   set_time_limit(120s)
-  tab = open_finished_exactly(".-".repeat(20))
+  tab = open_finished_exactly(zigzag)
   expect read_cards(tab)
     == ["After long, you go short betrayed you 17×", "After short, you go long betrayed you 17×"]
   expect tab.texts(in_row("Given the choice, you go short.", css(".hits"))) == ["0 hits in 2 bets"]
@@ -39,7 +38,7 @@ test "a habit that never betrayed the player is in the report, but gets no card"
 
 test "the box has nothing on a player who's never caught" {
   set_time_limit(120s)
-  tab = open_finished_exactly(never_caught)
+  tab = open_finished_exactly(memorized)
   expect read_cards(tab) == [nothing_on_you]
   headings = tab.texts(css(".finding h4"))
   expect headings.size == 17 and headings[16] == "Blind guesses"
