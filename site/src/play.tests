@@ -1,8 +1,65 @@
 // The page's clock, and how a game ends.
 import test_tabs { css, wait }
-import ./player { open_awake, play_exactly }
+import ./player { is_lit, open_awake, play_exactly, scoreboard }
 
 with test_tabs
+
+test "points climb until the switch is flipped off" {
+  tab = open_awake()
+  wait(1500ms)
+  tab.press("space")
+  wait(500ms)
+  expect 48 <= (scoreboard(tab)[1].to_int() else 0) <= 50
+  wait(700ms)
+  expect scoreboard(tab) == ["1 / 40", "100", "0"]
+  expect tab.texts(css(".outcome")) == ["Fooled it! +100"]
+  tab.press("enter")
+  expect tab.texts(css(".outcome")) == ["Caught! +30"]
+  wait(1s)
+  expect scoreboard(tab) == ["2 / 40", "130", "1"]
+}
+
+test "the page times a wait to the millisecond" {
+  tab = open_awake()
+  play_exactly(tab, [999, 1000, 1000, 999])
+  for i, was in ["short", "long", "long", "short"] {
+    expect tab.attribute(css(".played:nth-child({i + 2})"), "aria-label")?.ends_with(was) == true
+  }
+}
+
+test "a press is timed by the clock, and not by the last frame, which may be long past" {
+  set_time_limit(120s)
+  tab = open_awake()
+  play_exactly(tab, List.filled(each(0, 39), Size(500)))
+
+  // The page stops drawing once nothing is moving.
+  wait(1m)
+  tab.press("space")
+  wait(990ms)
+  expect is_lit(tab)
+  wait(20ms)
+  expect not is_lit(tab)
+}
+
+test "hiding the tab doesn't keep the switch on" {
+  tab = open_awake()
+  wait(1500ms)
+  tab.press("space")
+  tab.hide()
+  wait(10m)
+  tab.show()
+  wait(50ms)
+  expect scoreboard(tab) == ["1 / 40", "100", "0"] and not is_lit(tab)
+}
+
+test "a player who wanders off can carry on, with a long wait" {
+  tab = open_awake()
+  wait(1h)
+  expect tab.is_visible("Take your time. It’s a long one either way.")
+  tab.press("space")
+  wait(1100ms)
+  expect scoreboard(tab) == ["1 / 40", "100", "0"]
+}
 
 test "the lid opens 0.7 seconds after the last switch-off, and the last remark goes" {
   set_time_limit(120s)

@@ -1,3 +1,5 @@
+// Stray clicks after "Play again" and "Back". Those on a report that is still appearing are in
+// test/report.py, and presses of the switch are in stage.tests.
 import test_tabs { BrowserTab, css, wait }
 import ./player {
   Way, finish_exactly, hold, is_lit, listed, open_listed, open_phone, open_remembering, press,
