@@ -1,6 +1,7 @@
 // Helpers that play the page as a person would.
 import json
 import test_tabs { BrowserTab, css, open_blank_tab, wait }
+import ./rules/memory { Memory }
 import ./rules/samples
 
 pub const switch = "Flip the switch on"
@@ -13,6 +14,17 @@ pub fn is_lit(tab: BrowserTab) -> Bool { tab.count(css(".bulb.lit")) == 1 }
 
 // The rounds played, the points and the times caught.
 pub fn scoreboard(tab: BrowserTab) -> List<Text> { tab.texts(css(".scoreboard dd")) }
+
+// What the start screen says of the remembered games, line by line.
+pub fn recollection_lines(tab: BrowserTab) -> List<Text> {
+  tab.texts(css(".recollection p, .recollection li"))
+}
+
+// Each saved game's points and times caught.
+pub fn saved_scores(tab: BrowserTab) -> List<(Int, Int)> {
+  text = tab.stored(:local, "games") else return []
+  samples.scores(json.decode<Memory>(text))
+}
 
 // Each line of the report, as its heading and its hits.
 pub fn habit_lines(tab: BrowserTab) -> List<Text> {
@@ -54,6 +66,12 @@ pub fn hold(tab: BrowserTab, target: Str, way: Way, time: Duration) {
   if way == :finger { tab.finger_up() } else { tab.pointer_up() }
 }
 
+// Phones upright and on their side, and windows on both sides of where the layout changes.
+pub const screens: List<(Int, Int)> = [
+  (340, 640), (390, 844), (568, 320), (800, 360), (932, 430), (864, 1100), (865, 900), (1280, 800),
+  (1920, 1080),
+]
+
 // Sound needs a real browser, where a whole game is many times slower.
 fn visit_muted(tab: BrowserTab) -> BrowserTab {
   tab.store(:local, "muted", "true")
@@ -88,6 +106,14 @@ pub const waking = 1200ms
 pub fn wake(tab: BrowserTab) {
   tab.press("space")
   wait(waking)
+}
+
+// Wakes the box, and returns what it said.
+pub fn greeting(tab: BrowserTab) -> Text {
+  tab.press("space")
+  said = tab.texts(css(".remark"))[0]
+  wait(waking)
+  said
 }
 
 pub fn open_awake() -> BrowserTab {

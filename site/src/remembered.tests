@@ -1,30 +1,13 @@
+// Saving finished games, and drawing on them.
 import json
-import test_tabs { BrowserTab, css, wait }
+import test_tabs { css, wait }
 import ./player {
-  close_report, copied_result, finish_exactly, open_awake, open_finished_exactly, open_muted,
-  open_remembering, play_exactly, scoreboard, wake, waking,
+  finish_exactly, greeting, open_awake, open_finished_exactly, open_muted, open_remembering,
+  play_exactly, saved_scores, scoreboard, wake,
 }
-import ./rules/samples { all_long, all_short, memorized, memory_of, zigzag }
+import ./rules/samples { all_long, all_short, memory_of, zigzag }
 
 with test_tabs
-
-// Each saved game's points and times caught.
-fn saved_scores(tab: BrowserTab) -> List<(Int, Int)> {
-  text = tab.stored(:local, "games") else return []
-  json.decode<Memory>(text).games.map(past => (Int(past.points), past.times_caught()))
-}
-
-fn mentions_the_past(tab: BrowserTab) -> Bool {
-  tab.has_text(css(".notes"), "earlier games") or tab.has_text(css(".notes"), "Came in")
-}
-
-// What the box says as it's woken.
-fn greeting(tab: BrowserTab) -> Text {
-  tab.press("space")
-  said = tab.texts(css(".remark"))[0]
-  wait(waking)
-  said
-}
 
 test "after a reload, the finger is waiting at the switch in the first round" {
   set_time_limit(120s)
@@ -153,72 +136,6 @@ test "play goes on if a game can't be saved, and the earlier ones are still ther
   expect scoreboard(tab) == ["40 / 40", "400", "40"]
   tab.click("Play again")
   expect greeting(tab) == "Oh. You again." and saved_scores(tab) == [(685, 38)]
-}
-
-test "after Forget me, a memorized list works again, and the best score and muting stay" {
-  set_time_limit(120s)
-  tab = open_finished_exactly(memorized)
-  expect scoreboard(tab) == ["40 / 40", "7,750", "0"]
-  tab.click("Play again")
-  wake(tab)
-  play_exactly(tab, [1500])
-  expect tab.texts(css(".outcome")) == ["Caught! +30"]
-  finish_exactly(tab, memorized[1..])
-  expect scoreboard(tab) == ["40 / 40", "1,628", "27"]
-
-  close_report(tab, "Play again")
-  tab.click("Forget me")
-  expect saved_scores(tab).is_empty() and tab.texts(css(".best")) == ["Your best is 7,750 points."]
-  expect tab.attribute("Mute", "aria-pressed") == "true"
-  expect greeting(tab) == "Oh. It’s you."
-  finish_exactly(tab, memorized)
-  expect scoreboard(tab) == ["40 / 40", "7,750", "0"]
-}
-
-test "games that another tab forgets are used to the end of this one, and don't come back" {
-  set_time_limit(120s)
-  first = open_awake()
-  second = open_finished_exactly(all_long)
-  finish_exactly(first, all_long)
-  expect scoreboard(first)[2] == "38" and saved_scores(first) == [(685, 38), (685, 38)]
-  expect not mentions_the_past(first)
-
-  first.click("Play again")
-  wake(first)
-  close_report(second, "Play again")
-  second.click("Forget me")
-  finish_exactly(first, all_long)
-  expect scoreboard(first)[2] == "40" and saved_scores(first) == [(400, 40)]
-  expect mentions_the_past(first)
-  expect first.texts(css("tbody i")) == List.filled(6, "Came in with 76 of 80.")
-  expect copied_result(first).contains("I scored 400. It remembered 2 of my games.\n")
-}
-
-test "Forget me works on a full device" {
-  set_time_limit(120s)
-  tab = open_remembering([all_long])
-  tab.set_storage_full(true)
-  wake(tab)
-  finish_exactly(tab, all_long)
-  close_report(tab, "Play again")
-  tab.click("Forget me")
-  expect greeting(tab) == "Oh. It’s you."
-  tab.reload()
-  expect greeting(tab) == "Oh. It’s you."
-}
-
-test "a tab whose save failed doesn't bring back what another tab has forgotten" {
-  set_time_limit(120s)
-  tab = open_remembering([all_long])
-  tab.set_storage_full(true)
-  wake(tab)
-  finish_exactly(tab, all_long)
-  tab.set_storage_full(false)
-  open_muted().click("Forget me")
-  tab.click("Play again")
-  wake(tab)
-  finish_exactly(tab, all_short)
-  expect saved_scores(tab) == [(447, 40)]
 }
 
 test "five games in a row draw on the last three at most" {

@@ -1,11 +1,6 @@
 import json
 import ./chase
-import ./samples { all_long, all_short, game_of, memorized, memory_of, played, run, zigzag }
-
-// The points and the times caught.
-fn scores(kept: Memory) -> List<(Int, Int)> {
-  kept.games.map(past => (Int(past.points), past.times_caught()))
-}
+import ./samples { all_long, all_short, game_of, memorized, memory_of, played, run, scores, zigzag }
 
 test "a fourth game pushes out the first, and the rest keep the scores that they had" {
   kept = memory_of([all_long, zigzag, zigzag, zigzag])

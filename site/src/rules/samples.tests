@@ -46,6 +46,11 @@ pub fn memory_of(games: [Str]) -> Memory {
   kept
 }
 
+// Each game's points and times caught.
+pub fn scores(kept: Memory) -> List<(Int, Int)> {
+  kept.games.map(past => (Int(past.points), past.times_caught()))
+}
+
 // All that was saved of a stranger's all_long, before transcripts were kept.
 pub fn saved_without_transcript() -> Text {
   each_press = List.filled_by(40, i => `{"wait_ms":1500,"was_caught":` + "{i >= 2}}")
