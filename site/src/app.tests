@@ -1,9 +1,27 @@
-// The page as a whole.
+// The page as a whole, and the line under the tape.
 import test_tabs { css, open_tab, wait }
-import ./player { is_in_view, open_finished_exactly, open_muted, play, sample_game, switch, waking }
-import ./rules/samples { all_long }
+import ./player {
+  is_in_view, open_finished_exactly, open_muted, open_remembering, play, sample_game, switch, wake,
+  waking,
+}
+import ./rules/samples { all_long, all_short, memorized }
 
 with test_tabs
+
+test "the line about the followed predictor says what it came in with when the box was woken" {
+  tab = open_remembering([all_short])
+  wake(tab)
+  tab.store(:local, "games", none)
+  play(tab, "-")
+  expect tab.texts(css(".following"))
+    == ["Following its best predictor, Favorite, which has 0 of 1 right. Came in with 40 of 40."]
+
+  other = open_remembering([memorized])
+  wake(other)
+  play(other, "-")
+  expect other.texts(css(".following"))
+    == ["Following its best predictor, Nerves, which has 1 of 1 right. Came in with 14 of 40."]
+}
 
 test "the page fits a small phone from start to finish" {
   set_time_limit(120s)
@@ -32,13 +50,13 @@ test "nothing is cut off at any width, even when every round has the widest mark
   }
 }
 
-test "nothing that a person does at random breaks the page" {
-  set_time_limit(120s)
-  open_tab("/").run_random_steps(80)
-}
-
 test "the whole box is in view on a phone that's on its side" {
   tab = open_muted()
   tab.resize(800, 360)
   expect is_in_view(tab, switch, 360)
+}
+
+test "nothing that a person does at random breaks the page" {
+  set_time_limit(120s)
+  open_tab("/").run_random_steps(80)
 }

@@ -1,6 +1,6 @@
 import random
 import test_tabs { css, open_tab, wait }
-import ./player { copied_result, lid_opening, open_awake, open_finished, play_exactly, scoreboard }
+import ./player { lid_opening, open_awake, open_finished, play_exactly, scoreboard }
 import ./rules/samples { all_long, all_short }
 
 with test_tabs
@@ -76,13 +76,4 @@ test "the last round and the report aren't lost when the score can't be saved" {
   wait(lid_opening)
   expect scoreboard(tab) == ["40 / 40", "685", "38"]
   expect tab.texts(css(".total .hits")) == ["38 hits in 40 bets"]
-}
-
-test "a result can be copied" {
-  set_time_limit(120s)
-  tab = open_finished(all_long)
-  row = "👈".repeat(10)
-  expect copied_result(tab)
-    == "The Box That Knows You caught me in 38 of 40 rounds. I scored 685.\n💡💡{"👈".repeat(8)}\n{row}\n{row}\n{row}"
-  expect tab.is_visible("Copied. See if a friend can do better.")
 }

@@ -1,6 +1,9 @@
-// The page's clock, and how a game ends.
-import test_tabs { css, wait }
-import ./player { is_lit, open_awake, play_exactly, scoreboard }
+// The page's clock, and how one game ends and the next begins.
+import test_tabs { css, role, wait }
+import ./player {
+  is_lit, lid_opening, open_awake, open_finished, play, play_exactly, scoreboard, switch, wake,
+}
+import ./rules/samples { all_long }
 
 with test_tabs
 
@@ -74,4 +77,30 @@ test "the lid opens 0.7 seconds after the last switch-off, and the last remark g
   expect tab.texts(css(".remark")) == ["That’s forty. I took notes."]
   wait(200ms)
   expect tab.count(css(".lid.thrown")) == 1 and tab.count(css(".remark")) == 0
+}
+
+test "the report waits for round forty, and a player who presses on doesn't lose it" {
+  set_time_limit(120s)
+  tab = open_awake()
+  play(tab, ".".repeat(39))
+  wait(lid_opening)
+  expect not tab.is_visible("Play again")
+  for _ in 0..8 {
+    tab.press("space")
+    wait(500ms)
+  }
+
+  expect tab.is_visible("Play again")
+  expect tab.texts(css(".total .hits")) == ["39 hits in 40 bets"]
+  expect tab.count(css(".seal")) == 0
+}
+
+test "playing again starts a new game, with a box that remembers the last" {
+  set_time_limit(120s)
+  tab = open_finished(all_long)
+  tab.click("Play again")
+  expect scoreboard(tab) == ["0 / 40", "0", "0"] and tab.is_focused(switch)
+  wake(tab)
+  play(tab, "-")
+  expect tab.count(role(:img, "Round 1: guessed long, was long")) == 1
 }

@@ -1,11 +1,8 @@
 import test_tabs { BrowserTab, css, role }
-import ./player {
-  open_awake, open_finished_exactly, open_remembering, play, play_exactly, sample_game, scoreboard,
-  wake,
-}
+import ./player { open_awake, open_finished_exactly, play, play_exactly, sample_game, scoreboard }
 import ./rules/game { Game, presses_of }
 import ./rules/memory { Memory }
-import ./rules/samples { all_short, memorized }
+import ./rules/samples { memorized }
 
 with test_tabs
 
@@ -77,19 +74,4 @@ test "a small phone shows the end of a tape that's full of long waits" {
   tab.resize(340, 640)
   last = tab.bounding_box(role(:img, "Round 40: guessed short, was long"))
   expect last.x + last.width <= 340.0
-}
-
-test "the line about the followed predictor says what it came in with when the box was woken" {
-  tab = open_remembering([all_short])
-  wake(tab)
-  tab.store(:local, "games", none)
-  play(tab, "-")
-  expect tab.texts(css(".following"))
-    == ["Following its best predictor, Favorite, which has 0 of 1 right. Came in with 40 of 40."]
-
-  other = open_remembering([memorized])
-  wake(other)
-  play(other, "-")
-  expect other.texts(css(".following"))
-    == ["Following its best predictor, Nerves, which has 1 of 1 right. Came in with 14 of 40."]
 }

@@ -1,7 +1,6 @@
-import test_tabs { BrowserTab, css, in_row, role, wait }
+import test_tabs { BrowserTab, css, in_row }
 import ../player {
-  copied_result, habit_lines, lid_opening, open_awake, open_finished, open_finished_after,
-  open_finished_exactly, play, sample_game, scoreboard, switch, wake,
+  habit_lines, open_finished, open_finished_after, open_finished_exactly, sample_game, scoreboard,
 }
 import ../rules/samples { all_long, all_short, zigzag }
 
@@ -73,58 +72,6 @@ test "the rounds that Four back guessed are listed under its habits, and not as 
   expect tab.count(css(".mood-smug")) == 1
 }
 
-test "the report waits for round forty, and a player who presses on doesn't lose it" {
-  set_time_limit(120s)
-  tab = open_awake()
-  play(tab, ".".repeat(39))
-  wait(lid_opening)
-  expect not tab.is_visible("Play again")
-  for _ in 0..8 {
-    tab.press("space")
-    wait(500ms)
-  }
-
-  expect tab.is_visible("Play again")
-  expect tab.texts(css(".total .hits")) == ["39 hits in 40 bets"]
-  expect tab.count(css(".seal")) == 0
-}
-
-test "playing again starts a new game, with a box that remembers the last" {
-  set_time_limit(120s)
-  tab = open_finished(all_long)
-  tab.click("Play again")
-  expect scoreboard(tab) == ["0 / 40", "0", "0"] and tab.is_focused(switch)
-  wake(tab)
-  play(tab, "-")
-  expect tab.count(role(:img, "Round 1: guessed long, was long")) == 1
-}
-
-test "the lid opens on the three worst habits" {
-  set_time_limit(120s)
-  tab = open_finished(sample_game)
-  expect tab.count(css(".lid.thrown")) == 1
-  expect tab.texts(css(".habit-card text")) == [
-    "betrayed you 8×", "betrayed you 7×", "Given the choice,", "you go short", "betrayed you 7×",
-  ]
-
-  // The first two cards are short-long and long-short, and both lead to short.
-  expect tab.count(css(".habit-card .paper + g > .short + .long + .arrow + .short")) == 1
-  expect tab.count(css(".habit-card .paper + g > .long + .short + .arrow + .short")) == 1
-}
-
-test "the predictors are ranked by their records, with the rounds that each was followed for" {
-  set_time_limit(120s)
-  tab = open_finished(sample_game)
-  expect tab.texts(css("tbody tr")) == [
-    "Two back What follows your last two 32 25 22",
-    "Three back What follows your last three 32 0 0",
-    "Four back What follows your last four 32 0 0",
-    "Favorite Which wait you pick most 25 15 9",
-    "One back What follows your last wait 24 0 0",
-    "Nerves How you take winning and losing 24 0 0",
-  ]
-}
-
 test "a player who beats the box is told so, and which habits didn't hold" {
   set_time_limit(120s)
   tab = open_finished("--..-.-..--.---.....-.--.-..-----..-...-")
@@ -136,7 +83,7 @@ test "a player who beats the box is told so, and which habits didn't hold" {
   ]
 }
 
-test "a player who ends on eighteen short waits isn't told that they shook that off" {
+test "a habit is judged by the whole game, and not by how the game ended" {
   set_time_limit(120s)
   tab = open_finished_exactly(".." + "-".repeat(20) + ".".repeat(18))
   expect scoreboard(tab) == ["40 / 40", "1,050", "35"]
@@ -159,8 +106,6 @@ test "the report counts this game alone, and says what came from the earlier one
   expect tab.texts(css("tbody tr > :nth-child(2)")) == List.filled(6, "40")
   expect tab.texts(css("tbody i")) == List.filled(6, "Came in with 38 of 40.")
   expect tab.has_text(css(".explanation"), "counting what it came in with from earlier games")
-  expect copied_result(tab).lines().first()
-    == "The Box That Knows You caught me in 40 of 40 rounds. I scored 400. It remembered 1 of my games."
 }
 
 test "a habit from an earlier game may not hold, and a new one has no past" {

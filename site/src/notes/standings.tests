@@ -1,8 +1,21 @@
 import test_tabs { BrowserTab, css, in_row }
-import ../player { open_finished_after, open_finished_exactly, sample_game }
+import ../player { open_finished, open_finished_after, open_finished_exactly, sample_game }
 import ../rules/samples { all_long, zigzag }
 
 with test_tabs
+
+test "the predictors are ranked by their records, with the rounds that each was followed for" {
+  set_time_limit(120s)
+  tab = open_finished(sample_game)
+  expect tab.texts(css("tbody tr")) == [
+    "Two back What follows your last two 32 25 22",
+    "Three back What follows your last three 32 0 0",
+    "Four back What follows your last four 32 0 0",
+    "Favorite Which wait you pick most 25 15 9",
+    "One back What follows your last wait 24 0 0",
+    "Nerves How you take winning and losing 24 0 0",
+  ]
+}
 
 // There's one row of headings and six of figures, lined up in columns, and none is out of sight.
 fn expect_one_table(tab: BrowserTab, screen_width: Int) {

@@ -1,5 +1,5 @@
 import test_tabs { BrowserTab, css, in_row }
-import ../player { open_finished_exactly, sample_game, scoreboard }
+import ../player { open_finished, open_finished_exactly, sample_game, scoreboard }
 import ../rules/samples { drawn_morse, memorized, zigzag }
 
 with test_tabs
@@ -25,6 +25,19 @@ fn read_cards(tab: BrowserTab) -> List<Text> {
     written = tab.texts(css("{card_at(rank)} text")).join(" ")
     if drawn.is_empty() { written } else { "After {drawn} {written}" }
   })
+}
+
+test "the lid opens on the three worst habits" {
+  set_time_limit(120s)
+  tab = open_finished(sample_game)
+  expect tab.count(css(".lid.thrown")) == 1
+  expect tab.texts(css(".habit-card text")) == [
+    "betrayed you 8×", "betrayed you 7×", "Given the choice,", "you go short", "betrayed you 7×",
+  ]
+
+  // The first two cards are short-long and long-short, and both lead to short.
+  expect tab.count(css(".habit-card .paper + g > .short + .long + .arrow + .short")) == 1
+  expect tab.count(css(".habit-card .paper + g > .long + .short + .arrow + .short")) == 1
 }
 
 test "a habit that never betrayed the player is in the report, but gets no card" {
