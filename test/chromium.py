@@ -11,6 +11,8 @@ import time
 import unittest
 
 BUTTONS = {"left": 1, "right": 2, "middle": 4}
+WAKING_MS = 1200
+ALL_LONG = "-" * 40
 
 # A press can be dated ahead, so that a game needn't take its minute.
 PRESS = """(timeStamp => {
@@ -57,7 +59,7 @@ class PageTest(unittest.TestCase):
             stdin=subprocess.PIPE,
             stdout=subprocess.PIPE,
         ))
-        self.session, self.unread = {}, b""
+        self.session, self.unread, self.held_buttons = {}, b"", 0
         target = self.call("Target.createTarget", url="about:blank")
         self.session = self.call("Target.attachToTarget", flatten=True, **target)
         self.call("Page.enable")
@@ -113,19 +115,57 @@ class PageTest(unittest.TestCase):
         [box] = self.read(selector, "getBoundingClientRect().toJSON()")
         return {"x": box["x"] + box["width"] / 2, "y": box["y"] + box["height"] / 2}
 
-    def use_mouse(self, point, steps):
-        """Each step is a time and a button, which goes down if it's up, and up if it's down."""
-        held = 0
-        for timestamp, button in steps:
-            held ^= BUTTONS[button]
-            kind = "mousePressed" if held & BUTTONS[button] else "mouseReleased"
-            state = {"button": button, "buttons": held, "clickCount": 1, **point}
+    def set_down(self, way, point, timestamp, is_down):
+        """Puts down or lifts `way`, which is "finger" or one of the mouse's BUTTONS."""
+        if way == "finger":
+            kind, points = ("touchStart", [point]) if is_down else ("touchEnd", [])
+            self.call("Input.dispatchTouchEvent", type=kind, timestamp=timestamp, touchPoints=points)
+        else:
+            others = self.held_buttons & ~BUTTONS[way]
+            self.held_buttons = others | BUTTONS[way] if is_down else others
+            kind = "mousePressed" if is_down else "mouseReleased"
+            state = {"button": way, "buttons": self.held_buttons, "clickCount": 1, **point}
             self.call("Input.dispatchMouseEvent", type=kind, timestamp=timestamp, **state)
 
-    def touch(self, timestamp, *points):
-        """Puts a finger on the point, or lifts it if there's none."""
-        touch = {"type": "touchStart" if points else "touchEnd", "touchPoints": points}
-        self.call("Input.dispatchTouchEvent", timestamp=timestamp, **touch)
+    def put_down(self, way, point, timestamp):
+        self.set_down(way, point, timestamp, True)
+
+    def lift(self, way, point, timestamp):
+        self.set_down(way, point, timestamp, False)
+
+    def press(self, way, point, timestamp):
+        self.put_down(way, point, timestamp)
+        self.lift(way, point, timestamp)
+
+    def use_mouse(self, point, steps):
+        """Each step is a time and a button, which goes down if it's up, and up if it's down."""
+        for timestamp, button in steps:
+            self.set_down(button, point, timestamp, not self.held_buttons & BUTTONS[button])
+
+    def press_switch(self, way, timestamp):
+        """Here `way` may also be "space"."""
+        if way == "space":
+            self.press_space(timestamp=timestamp)
+        else:
+            self.press(way, self.middle_of("#switch"), timestamp)
+
+    def wake(self, way="space"):
+        """Returns the time when the first wait will begin, and doesn't wait for it."""
+        now = time.time()
+        self.press_switch(way, now)
+        self.wait_for(".tape")
+        return now + WAKING_MS / 1000
+
+    def wait_for_round(self, number):
+        self.wait_for(f".played[aria-label^='Round {number}:']")
+
+    def waits(self):
+        """Whether each wait on the tape was "short" or "long"."""
+        return [label.split()[-1] for label in self.read(".played", "ariaLabel")]
+
+    def on_ms(self):
+        """How long the latest round keeps the switch on, at a hundredth of a second a point."""
+        return 10 * int(self.read(".outcome")[0].split("+")[1])
 
     def settle(self):
         """Waits until the page has heard all that was sent, and has drawn it."""
@@ -134,32 +174,36 @@ class PageTest(unittest.TestCase):
 
     def play(self, waits):
         """Wakes the box, and plays a round after each of these waits, in seconds."""
-        self.press_space()
-        self.wait_for(".tape")
+        self.wake()
         for number, wait in enumerate(waits, 1):
             self.wait_for(".bulb:not(.lit)")
             time.sleep(wait)
             self.press_space()
-            self.wait_for(f".played[aria-label^='Round {number}:']")
+            self.wait_for_round(number)
         self.wait_for(".bulb:not(.lit)")
 
-    def play_ahead(self, morse):
-        """Wakes the box and plays these waits without waiting. It yields after each press."""
+    def play_ahead(self, morse, after_each_press=lambda: None):
+        """Wakes the box and plays these waits, without waiting for them."""
         woken_at = self.evaluate("Math.round(performance.now())")
         self.evaluate(f"{PRESS}({woken_at})")
         self.wait_for(".tape")
-        off_at = woken_at + 1200
-        yield
+        off_at = woken_at + WAKING_MS
+        after_each_press()
         for number, mark in enumerate(morse, 1):
             pressed_at = off_at + (500 if mark == "." else 1500)
             self.evaluate(f"{PRESS}({pressed_at})")
-            self.wait_for(f".played[aria-label^='Round {number}:']")
-            yield
-            off_at = pressed_at + 10 * int(self.read(".outcome")[0].split("+")[1])
+            self.wait_for_round(number)
+            after_each_press()
+            off_at = pressed_at + self.on_ms()
 
     def open_remembering(self, *games):
         """Opens the start screen, once these games have been played in turn."""
         self.open("localStorage.muted = true; delete localStorage.games")
         for morse in games:
-            list(self.play_ahead(morse))
+            self.play_ahead(morse)
             self.open()
+
+    def open_listed(self, place):
+        """Opens a game in the start screen's list, counting from 1."""
+        self.evaluate(f"document.querySelector('.recollection li:nth-child({place}) button').click()")
+        self.wait_for(".notes")

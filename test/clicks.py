@@ -8,21 +8,15 @@ from chromium import PageTest
 
 
 class Clicks(PageTest):
-    def wake(self):
+    def open_awake(self):
         """Returns when the first wait will begin. What follows is dated ahead, and needn't wait."""
         self.open("localStorage.muted = true")
-        now = time.time()
-        self.use_mouse(self.middle_of("#switch"), [(now, "left"), (now, "left")])
-        self.wait_for(".tape")
-        return now + 1.2
-
-    def waits(self):
-        return [label.split()[-1] for label in self.read(".played", "ariaLabel")]
+        return self.wake("left")
 
     def test_a_click_is_one_press_if_another_button_is_down_when_it_is_let_go(self):
         for other in ["middle", "right"]:
             with self.subTest(other):
-                start = self.wake()
+                start = self.open_awake()
                 steps = [(0.5, "left"), (0.7, other), (0.9, "left"), (1.0, other)]
                 self.use_mouse(self.middle_of("#switch"), [(start + t, one) for t, one in steps])
                 self.wait_until("document.querySelector('.points dd').textContent >= 30")
@@ -37,7 +31,7 @@ class Clicks(PageTest):
         ]
         for order, (left_at, wait) in itertools.product(orders, [(0.95, "short"), (1.05, "long")]):
             with self.subTest(order=order, wait=wait):
-                start, first = self.wake(), order.index("left")
+                start, first = self.open_awake(), order.index("left")
 
                 # The steps before it come in a short wait. Each one after it outlasts the light.
                 times = [0.1, 0.2][:first] + [left_at + 3 * i for i in range(4 - first)]
@@ -48,7 +42,7 @@ class Clicks(PageTest):
     def test_a_screen_readers_click_counts_straight_after_two_buttons(self):
         for detail in [0, 1]:
             with self.subTest(detail):
-                start = self.wake()
+                start = self.open_awake()
                 steps = [(0.5, "left"), (0.55, "middle"), (0.6, "left"), (0.85, "middle")]
                 self.use_mouse(self.middle_of("#switch"), [(start + t, one) for t, one in steps])
                 self.evaluate(f"""{{
@@ -61,12 +55,12 @@ class Clicks(PageTest):
                 self.assertEqual(self.waits(), ["short", "short"])
 
     def test_a_click_is_one_press_if_a_finger_taps_something_else_meanwhile(self):
-        start = self.wake()
-        mouse = {"button": "left", "clickCount": 1, **self.middle_of("#switch")}
-        self.call("Input.dispatchMouseEvent", type="mousePressed", timestamp=start + 0.5, **mouse)
-        self.touch(start + 1, self.middle_of("h1"))
-        self.touch(start + 1.1)
-        self.call("Input.dispatchMouseEvent", type="mouseReleased", timestamp=start + 3, **mouse)
+        start = self.open_awake()
+        switch, title = self.middle_of("#switch"), self.middle_of("h1")
+        self.put_down("left", switch, start + 0.5)
+        self.put_down("finger", title, start + 1)
+        self.lift("finger", title, start + 1.1)
+        self.lift("left", switch, start + 3)
         self.settle()
         self.assertEqual(self.waits(), ["short"])
 
@@ -79,12 +73,12 @@ class Clicks(PageTest):
                 self.evaluate("scrollTo(0, 1000)")
                 self.settle()
                 point = {"x": 295 if label == "Mute" else 225, "y": 80}
-                self.touch(time.time(), point)
+                self.put_down("finger", point, time.time())
                 self.wait_for(".tape")
                 self.settle()
                 under = f"document.elementFromPoint({point['x']}, {point['y']}).closest('button')"
                 self.assertEqual(self.evaluate(f"{under}.ariaLabel"), label)
-                self.touch(time.time())
+                self.lift("finger", point, time.time())
                 self.settle()
                 self.assertEqual(self.read(".remark"), ["Oh. It’s you."])
                 self.assertEqual(self.evaluate("localStorage.muted"), "true")

@@ -2,7 +2,7 @@
 """A page test can't make the browser refuse to copy."""
 import unittest
 
-from chromium import PageTest
+from chromium import ALL_LONG, PageTest
 
 REFUSE = """
     navigator.clipboard.writeText = () => Promise.reject(new DOMException('', 'NotAllowedError'))
@@ -12,10 +12,9 @@ REFUSE = """
 
 class Copying(PageTest):
     def test_the_page_says_so_if_the_browser_refuses_and_the_notes_stay_open(self):
-        self.open_remembering("-" * 40)
+        self.open_remembering(ALL_LONG)
         self.open(REFUSE)
-        self.evaluate("document.querySelector('.recollection li button').click()")
-        self.wait_for(".notes")
+        self.open_listed(1)
         self.evaluate("document.querySelector('.notes .primary + button').focus()")
         self.assertEqual(self.read(":focus"), ["Copy result"])
         self.press_space()

@@ -17,7 +17,8 @@ class Memory(PageTest):
         """Returns the milliseconds of processor time that the page took to answer each press."""
         self.open("localStorage.muted = true")
         self.call("Performance.enable", timeDomain="threadTicks")
-        busy = [self.busy_ms() for _ in self.play_ahead(morse)]
+        busy = []
+        self.play_ahead(morse, lambda: busy.append(self.busy_ms()))
         self.call("Performance.disable")
         return [after - before for before, after in zip(busy, busy[1:])]
 
@@ -38,8 +39,7 @@ class Memory(PageTest):
         points = self.read(".recollection b")[2]
         self.call("Performance.enable", timeDomain="threadTicks")
         before = self.busy_ms()
-        self.evaluate("document.querySelectorAll('.recollection li button')[2].click()")
-        self.wait_for(".notes")
+        self.open_listed(3)
         lag = self.busy_ms() - before
         self.assertEqual(self.read(".points dd")[0] + " points", points)
 
@@ -54,8 +54,7 @@ class Memory(PageTest):
         self.evaluate("document.querySelector('.recollection > button').click()")
         self.evaluate("history.back()")
         self.wait_until("location.search == '' && !!document.querySelector('#switch')")
-        self.press_space()
-        self.wait_for(".tape")
+        self.wake()
         self.assertEqual(self.read(".remark"), ["Oh. It’s you."])
 
 

@@ -2,7 +2,7 @@
 """A page test can't change the size of the browser's text."""
 import unittest
 
-from chromium import PageTest
+from chromium import ALL_LONG, PageTest
 
 # What's wrong with the remark that's showing, when the page is at its top.
 FAULTS = """(() => {
@@ -28,7 +28,6 @@ FAULTS = """(() => {
     return faults
 })()"""
 
-LONG = "-" * 40
 STALLED = "Take your time. It’s a long one either way."
 
 # It's caught and gets away, in streaks and by turns, which brings out nearly every remark.
@@ -47,7 +46,7 @@ class Remarks(PageTest):
         return self.read("#switch", "getBoundingClientRect().toJSON()")
 
     def test_the_first_four_remarks_hide_nothing_while_the_finger_lurks(self):
-        self.open_remembering(LONG)
+        self.open_remembering(ALL_LONG)
         for screen in [(360, 740, 24), (568, 320, 16)]:
             with self.subTest(screen):
                 self.set_screen(*screen)
@@ -89,7 +88,14 @@ class Remarks(PageTest):
 
     def test_no_remark_hides_anything_or_moves_the_box_on_any_screen(self):
         seen = set()
-        for games in [[], [LONG]]:
+
+        def look_if_new(places):
+            [words] = self.read(".remark")
+            if words not in seen:
+                seen.add(words)
+                self.look_on_every_screen(places)
+
+        for games in [[], [ALL_LONG]]:
             self.open_remembering(*games)
             self.look_on_every_screen({})
             places = {}
@@ -97,11 +103,7 @@ class Remarks(PageTest):
             self.wait_for_remark(STALLED)
             self.look_on_every_screen(places)
             self.open()
-            for _ in self.play_ahead(VARIED):
-                [words] = self.read(".remark")
-                if words not in seen:
-                    seen.add(words)
-                    self.look_on_every_screen(places)
+            self.play_ahead(VARIED, lambda: look_if_new(places))
         self.assertGreater(len(seen), 15, seen)
 
 

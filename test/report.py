@@ -4,7 +4,7 @@ import itertools
 import time
 import unittest
 
-from chromium import PageTest, sleep_until
+from chromium import ALL_LONG, PageTest, sleep_until
 
 # Notes when the report's animation starts and ends, in seconds since 1970.
 TIME_ARRIVAL = """new MutationObserver((_, observer) => {
@@ -22,40 +22,29 @@ SHOWN = "document.body.innerText + [...document.querySelectorAll('th')].map(th =
 
 
 class Report(PageTest):
-    def click(self, point, timestamp):
-        sleep_until(timestamp)
-        self.use_mouse(point, [(timestamp, "left"), (timestamp, "left")])
-
     def test_one_click_too_many_does_not_close_the_report(self):
         self.set_screen(1280, 720, is_phone=False)
         self.open("localStorage.muted = true")
-        resting, now = {"x": 700, "y": 270}, time.time()
-        self.click(resting, now)
-        off_at = now + 1.2
+        resting = {"x": 700, "y": 270}
+        off_at = self.wake("left")
         for number in range(1, 41):
-            self.click(resting, off_at + 0.5)
-            self.wait_for(f".played[aria-label^='Round {number}:']")
-            off_at += 0.5 + int(self.read(".outcome")[0].split("+")[1]) / 100
-        self.click(resting, off_at + 1)
+            sleep_until(off_at + 0.5)
+            self.press("left", resting, off_at + 0.5)
+            self.wait_for_round(number)
+            off_at += 0.5 + self.on_ms() / 1000
+        sleep_until(off_at + 1)
+        self.press("left", resting, off_at + 1)
         sleep_until(off_at + 3)
         self.assertEqual(self.read(".summary strong, .best"), ["40 of 40", "A new best: 447 points!"])
-        self.click(self.middle_of(".notes .primary"), time.time())
+        self.press("left", self.middle_of(".notes .primary"), time.time())
         self.wait_for(".instructions")
 
     def open_notes(self):
         self.open(TIME_ARRIVAL)
-        self.evaluate("document.querySelector('.recollection li button').click()")
-        self.wait_for(".notes")
+        self.open_listed(1)
 
         # The box would cover the buttons as it slid aside.
         self.evaluate("document.querySelector('.game').getAnimations()[0]?.finish()")
-
-    def press(self, way, point, is_down, timestamp):
-        if way == "finger":
-            return self.touch(timestamp, *[point] * is_down)
-        kind = "mousePressed" if is_down else "mouseReleased"
-        button = {"button": "left", "clickCount": 1, **point}
-        self.call("Input.dispatchMouseEvent", type=kind, timestamp=timestamp, **button)
 
     def assert_ignored(self, shown):
         self.settle()
@@ -66,11 +55,11 @@ class Report(PageTest):
 
     def test_no_button_takes_a_press_that_began_before_the_report_had_fully_appeared(self):
         self.set_screen(1280, 1400, is_phone=False)
-        self.open_remembering("-" * 40)
+        self.open_remembering(ALL_LONG)
         self.open_notes()
         count = len(self.read(".notes button"))
         self.assertEqual(count, 5)
-        for index, way in itertools.product(range(count), ["mouse", "finger"]):
+        for index, way in itertools.product(range(count), ["left", "finger"]):
             with self.subTest(index=index, way=way):
                 self.open_notes()
                 self.evaluate(f"document.querySelectorAll('.notes button')[{index}].id = 'tried'")
@@ -83,18 +72,17 @@ class Report(PageTest):
                 early = [(start, start), (start + 0.7, end + 0.1), (end - 0.05, end - 0.05)]
                 for down_at, up_at in early:
                     point = self.middle_of("#tried")
-                    self.press(way, point, True, down_at)
+                    self.put_down(way, point, down_at)
                     sleep_until(up_at)
-                    self.press(way, point, False, up_at)
+                    self.lift(way, point, up_at)
                     self.assert_ignored(before)
 
                 sleep_until(end + 0.6)
-                for is_down in [True, False]:
-                    self.press(way, point, is_down, time.time())
+                self.press(way, point, time.time())
                 self.wait_until(f"{SHOWN} != {before!r}")
 
     def test_keys_work_while_the_report_appears_and_clicks_do_if_it_appears_at_once(self):
-        self.open_remembering("-" * 40)
+        self.open_remembering(ALL_LONG)
         self.open_notes()
         self.evaluate("document.querySelector('.notes .primary').focus()")
         self.press_space()
@@ -104,7 +92,7 @@ class Report(PageTest):
         self.call("Emulation.setEmulatedMedia", features=still)
         self.open_notes()
         self.settle()
-        self.click(self.middle_of(".notes .primary"), time.time())
+        self.press("left", self.middle_of(".notes .primary"), time.time())
         self.wait_for(".instructions")
 
 
