@@ -69,7 +69,9 @@ fn spend() -> Bool {
 
 // If two kinds are down at once, the guards go by the one that began later.
 fn latest_beginning() -> F64 {
-  @gestures.map((_, gesture) => gesture.began_at).max() else 0.0
+  var latest = 0.0
+  for _, gesture in @gestures { latest = max(latest, gesture.began_at) }
+  latest
 }
 
 // The room hands itself to `watch`, and each pointerdown to `date`. It takes both, since only the
